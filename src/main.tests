@@ -1,0 +1,38 @@
+// These tests run the real main on a simulated machine.
+import server/scenarios { CommandResult, run_command, start_command, write_file }
+
+fn with_tool(scene: fn()) {
+  scenarios.run(main, autostart: false, files: [("a.song", "A B\n")], scene)
+}
+
+fn printed(lines: [Str]) -> CommandResult { CommandResult { stdout: "{lines.join("\n")}\n" } }
+
+fn refused(message: Str) -> CommandResult { CommandResult { exit_code: 2, stderr: "{message}\n" } }
+
+test "a song comes from a file or from standard input" with scenarios {
+  with_tool(() => {
+    expect run_command("a.song") == printed(["verse 1  A", "verse 1  B"])
+    expect run_command("", input: "C") == printed(["verse 1  C"])
+    expect run_command("-", input: "C") == printed(["verse 1  C"])
+    expect run_command("--help").stdout.contains("usage")
+  })
+}
+
+test "a song that can't be read prints no bars" with scenarios {
+  with_tool(() => {
+    expect run_command("x") == refused("unfold: \"x\": no such file or folder")
+    expect run_command("", input: "A ?") == refused("<stdin>:1:3: error: unexpected character '?'")
+
+    write_file("latin1.song", concat(["caf", [0xe9]]))
+    expect run_command("latin1.song")
+      == refused("latin1.song:1:1: error: the song isn't UTF-8 text")
+  })
+}
+
+test "a reader that goes away ends the tool with 141" with scenarios {
+  with_tool(() => {
+    process = start_command("a.song")
+    process.close_output()
+    expect process.wait_for_exit(1m) == 141
+  })
+}
