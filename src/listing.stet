@@ -1,10 +1,36 @@
 // Lays out the sung order, with a line for each bar.
-import ./song { Song }
+import unicode
+import ./song { Bar, Count, Song }
+
+// The widths of the columns, which line up the names and the words.
+type Layout { verse_width: Int, name_width: Int }
+
+fn Layout.new(song: Song) -> Layout {
+  var name_width = 0
+  for item in song.items {
+    if item is :bar(bar) {
+      name_width = max(name_width, unicode.display_width(bar.name))
+    }
+  }
+
+  Layout { verse_width: "{song.verses}".size, name_width }
+}
+
+fn Layout.bar_line(self, bar: Bar, verse: Count) -> Text {
+  label = "verse {"{verse}".pad_end(@verse_width)}"
+  words = bar.words_in(verse)
+  if words.is_empty() { return "{label}  {bar.name}" }
+
+  "{label}  {unicode.pad_end(bar.name, @name_width)}  {words}"
+}
 
 pub fn each_line<E>(song: Song, emit: fn(Str) fails E) {
-  for item in song.items {
-    match item {
-      :bar(bar) => emit("verse 1  {bar.name}")
+  layout = Layout(song)
+  for verse in 1..=song.verses {
+    for item in song.items {
+      match item {
+        :bar(bar) => emit(layout.bar_line(bar, verse))
+      }
     }
   }
 }

@@ -18,6 +18,20 @@ test "a song comes from a file or from standard input" with scenarios {
   })
 }
 
+test "each verse has the same bars, with its own words" with scenarios {
+  with_tool(() => {
+    expect run_command("", input: `(verses 2) Intro A "one" "two" Été "la la"`) == printed([
+      "verse 1  Intro",
+      "verse 1  A      one",
+      "verse 1  Été    la la",
+      "verse 2  Intro",
+      "verse 2  A      two",
+      "verse 2  Été    la la",
+    ])
+    expect run_command("", input: "(verses 10) A").stdout.ends_with("verse 9   A\nverse 10  A\n")
+  })
+}
+
 test "a song that can't be read prints no bars" with scenarios {
   with_tool(() => {
     expect run_command("x") == refused("unfold: \"x\": no such file or folder")

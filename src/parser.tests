@@ -26,3 +26,28 @@ test "mistakes in bars" {
   expect refusal("A “la”") == "1:3: unexpected character '“'"
   expect refusal("A\u{1b}") == "1:2: unexpected character U+001B"
 }
+
+test "words belong to the bar before them" {
+  expect bars("(Verses 2) A \"one\"\n  \"two # (la) |\" B C \"\\\"oh\\\" \\\\\"")
+      .map(bar => bar.words)
+    == [["one", "two # (la) |"], [], ["\"oh\" \\"]]
+}
+
+test "mistakes in words" {
+  expect refusal(`"la" A`) == "1:1: words have to come right after their bar"
+  expect refusal("A \"la\nla\"") == "1:3: these words have no closing quote on their line"
+  expect refusal("A \"\u{1b}[2J\"") == "1:3: words can't contain U+001B"
+  expect refusal(`A "\n"`)
+    == "1:3: in words, a backslash can only come before a quote or a backslash"
+  expect refusal(`A "a" "b"`) == "1:1: bar A has words for 2 verses, but the song has 1"
+  expect refusal(`(verses 3) A "a" "b"`) == "1:12: bar A has words for 2 verses, but the song has 3"
+}
+
+test "mistakes in directions" {
+  expect refusal("A (verses 2)") == "1:3: the number of verses has to come first"
+  expect refusal("(verses 0) A") == "1:1: verses and passes are counted from 1"
+  expect refusal("(verses -1) A") == "1:1: expected a number, but found '-1'"
+  expect refusal("(verses 9223372036854775808) A") == "1:1: 9223372036854775808 is too large"
+  expect refusal("(verses 2\nA") == "1:1: this ( has no ) on its line"
+  expect refusal("A (Slowly)") == "1:3: unknown direction (Slowly)"
+}

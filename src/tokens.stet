@@ -1,9 +1,12 @@
 // Splits a song's source into tokens. No token goes past the end of its line.
 import scan { Scanner }
 import unicode
-import ./song { Place, mistake }
+import ./song { Count, Place, mistake }
 
-pub type Symbol = name(Text)
+pub type Symbol =
+  | name(Text)     // A1
+  | words(Text)    // "la la"
+  | verses(Count)  // (verses 3)
 
 pub data Token { symbol: Symbol, place: Place }
 
@@ -32,6 +35,8 @@ fn read_symbol(edit input: Scanner, place: Place) -> Symbol? {
   }
 
   if input.eat("|") { return none }
+  if input.eat("\"") { return :words(read_words(edit input, place)) }
+  if input.eat("(") { return read_direction(edit input, place) }
 
   name = input.eat_chars_while(is_in_name)
   if name.is_empty() {
@@ -40,6 +45,43 @@ fn read_symbol(edit input: Scanner, place: Place) -> Symbol? {
   }
 
   :name(name)
+}
+
+fn read_words(edit input: Scanner, place: Place) -> Text {
+  var words = ""
+  while not input.eat("\"") {
+    is_escaped = input.eat("\\")
+    c = input.next() else fail mistake(place, "these words have no closing quote on their line")
+    if is_escaped and c is not '"' | '\\' {
+      fail mistake(place, "in words, a backslash can only come before a quote or a backslash")
+    }
+
+    if c.is_unsafe_to_print() { fail mistake(place, "words can't contain {describe(c)}") }
+    words.push_char(c)
+  }
+
+  words
+}
+
+// Capitals, dots and commas make no difference in a direction.
+fn read_direction(edit input: Scanner, place: Place) -> Symbol {
+  written = input.eat_until(')')
+  if not input.eat(")") { fail mistake(place, "this ( has no ) on its line") }
+
+  plain = written.lower_ascii().replace(".", " ").replace(",", " ")
+  match unicode.words(plain) {
+    ["verses", digits] => :verses(to_count(digits, place))
+    else => fail mistake(place, "unknown direction ({written})")
+  }
+}
+
+fn to_count(digits: Str, place: Place) -> Count {
+  if digits.is_empty() or not digits.bytes.all(b => b.is_digit()) {
+    fail mistake(place, "expected a number, but found '{digits}'")
+  }
+
+  number = digits.parse_digits(10) else fail mistake(place, "{digits} is too large")
+  Count.of(number) else fail mistake(place, "verses and passes are counted from 1")
 }
 
 fn is_in_name(c: Char) -> Bool {
