@@ -1,5 +1,6 @@
 // Lays out the sung order, with a line for each bar.
 import unicode
+import ./route { Route }
 import ./song { Bar, Count, Song }
 
 // The widths of the columns, which line up the names and the words.
@@ -24,13 +25,11 @@ fn Layout.bar_line(self, bar: Bar, verse: Count) -> Text {
   "{label}  {unicode.pad_end(bar.name, @name_width)}  {words}"
 }
 
-pub fn each_line<E>(song: Song, emit: fn(Str) fails E) {
+pub fn each_line<E>(song: Song, route: Route, emit: fn(Str) fails E) {
   layout = Layout(song)
   for verse in 1..=song.verses {
-    for item in song.items {
-      match item {
-        :bar(bar) => emit(layout.bar_line(bar, verse))
-      }
+    for step in route.steps {
+      if step is :bar(at) { emit(layout.bar_line(song.bar_at(at), verse)) }
     }
   }
 }

@@ -3,13 +3,17 @@ import cli
 import io
 import ./listing
 import ./parser
-import ./song { Mistake, Place }
+import ./route { TooLong }
+import ./song { Count, Mistake, Place }
 
 const exit_refused: u8 = 2
 const exit_output_lost: u8 = 3
 
 // Prints a song's bars in sung order. With no FILE, or with -, it reads standard input.
-data Options { file: cli.FileOrDash? }
+data Options {
+  file: cli.FileOrDash?,
+  max_steps: Count = 1_000_000,  // refuse a song as endless if it takes more steps than this
+}
 
 Options is cli.Cli { file as "FILE" }
 
@@ -19,15 +23,18 @@ fn read_source(file: cli.File?) -> Text {
     else fail Mistake { place: Place { line: 1, column: 1 }, message: "the song isn't UTF-8 text" }
 }
 
+fn source_name(file: cli.File?) -> Str { file?.text() else "<stdin>" }
+
 fn print_at(file: cli.File?, place: Place, message: Str) {
-  io.print_error("{file?.text() else "<stdin>"}:{place.line}:{place.column}: {message}")
+  io.print_error("{source_name(file)}:{place.line}:{place.column}: {message}")
 }
 
-fn run(file: cli.File?) -> u8 {
+fn run(options: Options, file: cli.File?) -> u8 {
   source = read_source(file) catch io.Error(e) { return io.report(exit_refused, "unfold: {e}") }
   parsed = parser.parse(source)
+  sung = route.unfold(parsed, options.max_steps)
 
-  io.with_stdout(add => listing.each_line(parsed, line => add("{line}\n"))) catch e {
+  io.with_stdout(add => listing.each_line(parsed, sung, line => add("{line}\n"))) catch e {
     return io.report(exit_output_lost, "unfold: the output is incomplete: {e}")
   }
 
@@ -37,8 +44,17 @@ fn run(file: cli.File?) -> u8 {
 fn main() -> u8 {
   options = cli.read<Options>("unfold") catch e { return cli.report(e) }
   file = options.file?.file()
-  run(file) catch Mistake(e) {
-    print_at(file, e.place, "error: {e.message}")
+  run(options, file) catch e {
+    match e {
+      Mistake(mistake) => print_at(file, mistake.place, "error: {mistake.message}")
+      TooLong(_) => {
+        reason = "the song takes more than {options.max_steps.with_commas()} steps"
+        io.print_error(
+          "{source_name(file)}: error: {reason}, so it counts as endless (see --max-steps)"
+        )
+      }
+    }
+
     exit_refused
   }
 }

@@ -43,6 +43,15 @@ test "a song that can't be read prints no bars" with scenarios {
   })
 }
 
+test "a song with too many steps prints no bars" with scenarios {
+  with_tool(() => {
+    expect run_command("a.song --max-steps 3") == printed(["verse 1  A", "verse 1  B"])
+    expect run_command("a.song --max-steps 2") == refused(
+      "a.song: error: the song takes more than 2 steps, so it counts as endless (see --max-steps)"
+    )
+  })
+}
+
 test "a reader that goes away ends the tool with 141" with scenarios {
   with_tool(() => {
     process = start_command("a.song")

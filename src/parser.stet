@@ -1,10 +1,15 @@
 // Turns a song's source into a Song, or fails with its first Mistake.
-import ./song { Bar, Count, Item, Place, Song, mistake }
+import ./song { Bar, Count, Item, Place, Repeat, Song, mistake }
 import ./tokens { Symbol, Token }
+
+// A repeat while it's being read. It has an `end` once its closing sign has been found.
+type Draft { place: Place, start: Size, end: Size? = none, times: Count? = none }
 
 type Parser {
   verses: Count? = none,
   items: List<Item> = [],
+  repeats: List<Draft> = [],
+  open_repeats: List<Size> = [],  // The innermost is last.
   bar_places: Map<Text, Place> = Map(),
   previous: Symbol? = none,
 }
@@ -21,6 +26,9 @@ fn Parser.add(edit self, token: Token) {
     :name(name) => @add_bar(name, place)
     :words(words) => @add_words(words, place)
     :verses(count) => @set_verses(count, place)
+    :repeat_start => @open_repeat(place)
+    :repeat_end => @close_repeat(place)
+    :times(count) => @set_times(count, place)
   }
 
   @previous = token.symbol
@@ -52,6 +60,35 @@ fn Parser.add_words(edit self, words: Str, place: Place) {
   bar.words.push(words)
 }
 
+fn Parser.open_repeat(edit self, place: Place) {
+  @open_repeats.push(@repeats.size)
+  @repeats.push(Draft { place, start: @items.size })
+}
+
+fn Parser.close_repeat(edit self, place: Place) {
+  repeat = @open_repeats.pop() else fail mistake(place, "this :| has no |: before it")
+  @repeats[repeat].end = @items.size
+  @items.push(:repeat_end(repeat))
+}
+
+fn Parser.set_times(edit self, count: Count, place: Place) {
+  if @previous is not some(:repeat_end) {
+    fail mistake(place, "x{count} has to come right after :|")
+  }
+
+  @repeats[@just_closed()].times = count
+}
+
+fn Parser.just_closed(self) -> Size {
+  some(:repeat_end(repeat)) = @items.last() else panic("the last item closed a repeat")
+  repeat
+}
+
+fn Draft.finish(self) -> Repeat {
+  end = @end else fail mistake(@place, "this |: has no :| after it")
+  Repeat { start: @start, end, passes: @times else 2 }
+}
+
 fn check_words(bar: Bar, verses: Count) {
   if bar.words.size > 1 and bar.words.size != verses {
     found = "bar {bar.name} has words for {bar.words.size} verses"
@@ -69,5 +106,5 @@ fn Parser.finish(take self) -> Song {
     if item is :bar(bar) { check_words(bar, verses) }
   }
 
-  Song { verses, items: @items }
+  Song { verses, items: @items, repeats: @repeats.map(draft => draft.finish()) }
 }

@@ -51,3 +51,12 @@ test "mistakes in directions" {
   expect refusal("(verses 2\nA") == "1:1: this ( has no ) on its line"
   expect refusal("A (Slowly)") == "1:3: unknown direction (Slowly)"
 }
+
+test "mistakes in repeats" {
+  expect refusal("|: A |: B :|") == "1:1: this |: has no :| after it"
+  expect refusal("|: A :| B :|") == "1:11: this :| has no |: before it"
+  expect refusal("|: A x3 :|") == "1:6: x3 has to come right after :|"
+  expect refusal("|: A :|x3 x4") == "1:11: x4 has to come right after :|"
+  expect refusal("|: A :|x0") == "1:8: verses and passes are counted from 1"
+  expect refusal(`|: A :| "la"`) == "1:9: words have to come right after their bar"
+}

@@ -21,7 +21,16 @@ pub fn Bar.words_in(self, verse: Count) -> Str {
   }
 }
 
-pub type Item = bar(Bar)
+// The passage from position `start` up to its closing sign at position `end`.
+pub data Repeat { start: Size, end: Size, passes: Count }
+
+// A `repeat` is an index into the song's repeats.
+pub type Item = bar(Bar) | repeat_end(repeat: Size)
 
 // A position is an index into `items`.
-pub data Song { verses: Count, items: List<Item> }
+pub data Song { verses: Count, items: List<Item>, repeats: List<Repeat> }
+
+pub fn Song.bar_at(self, at: Size) -> read Bar {
+  :bar(bar) = @items[at] else panic("only a bar's position is looked up")
+  bar
+}

@@ -7,6 +7,9 @@ pub type Symbol =
   | name(Text)     // A1
   | words(Text)    // "la la"
   | verses(Count)  // (verses 3)
+  | repeat_start   // |:
+  | repeat_end     // :|
+  | times(Count)   // x3
 
 pub data Token { symbol: Symbol, place: Place }
 
@@ -34,14 +37,24 @@ fn read_symbol(edit input: Scanner, place: Place) -> Symbol? {
     return none
   }
 
+  if input.eat("|:") { return :repeat_start }
+  if input.eat(":|") { return :repeat_end }
   if input.eat("|") { return none }
   if input.eat("\"") { return :words(read_words(edit input, place)) }
   if input.eat("(") { return read_direction(edit input, place) }
 
+  read_word(edit input, place)
+}
+
+fn read_word(edit input: Scanner, place: Place) -> Symbol {
   name = input.eat_chars_while(is_in_name)
   if name.is_empty() {
     stray = input.peek() else panic("the line hasn't ended")
     fail mistake(place, "unexpected character {describe(stray)}")
+  }
+
+  if name.strip_prefix("x") is some(digits) and is_number(digits) {
+    return :times(to_count(digits, place))
   }
 
   :name(name)
@@ -75,8 +88,10 @@ fn read_direction(edit input: Scanner, place: Place) -> Symbol {
   }
 }
 
+fn is_number(text: Str) -> Bool { not text.is_empty() and text.bytes.all(b => b.is_digit()) }
+
 fn to_count(digits: Str, place: Place) -> Count {
-  if digits.is_empty() or not digits.bytes.all(b => b.is_digit()) {
+  if not is_number(digits) {
     fail mistake(place, "expected a number, but found '{digits}'")
   }
 

@@ -1,0 +1,28 @@
+import ./parser
+
+// Returns the names of the bars that a verse sings.
+fn order(source: Str, max_steps: Count = 1000) -> Text {
+  song = parser.parse(source)
+  route = unfold(song, max_steps)
+  route.steps
+    .filter_map(step => if step is :bar(at) { song.bar_at(at).name } else { none })
+    .join(" ")
+}
+
+test "a repeat is sung twice, or as often as it says" {
+  expect order("A |: B C :| D") == "A B C B C D"
+  expect order("|: A :|x3 |: B :| x1 |: :|") == "A A A B"
+}
+
+test "an inner repeat starts afresh on each pass of the outer one" {
+  expect order("|: A |: B :|x3 C :|") == "A B B B C A B B B C"
+  expect order("|: |: A :| :|") == "A A A A"
+}
+
+test "a song with too many steps is refused" {
+  // Each verse has its start, two bars and one return.
+  expect order("(verses 2) |: A :|", max_steps: 8) == "A A"
+  expect order("(verses 2) |: A :|", max_steps: 7) fails TooLong {}
+  expect order("(verses 9223372036854775807) A") fails TooLong {}
+  expect order("A |: :|x9223372036854775807") fails TooLong {}
+}
