@@ -1,9 +1,19 @@
 // Turns a song's source into a Song, or fails with its first Mistake.
-import ./song { Bar, Count, Item, Place, Repeat, Song, mistake }
+import ./song { Bar, Count, Ending, Item, PassRange, Place, Repeat, Song, mistake }
 import ./tokens { Symbol, Token }
 
+// An ending whose ] is still to come.
+type OpenEnding { place: Place, at: Size }
+
 // A repeat while it's being read. It has an `end` once its closing sign has been found.
-type Draft { place: Place, start: Size, end: Size? = none, times: Count? = none }
+type Draft {
+  place: Place,
+  start: Size,
+  end: Size? = none,
+  times: Count? = none,
+  ending_passes: List<(PassRange, Place)> = [],
+  open_ending: OpenEnding? = none,
+}
 
 type Parser {
   verses: Count? = none,
@@ -22,6 +32,10 @@ pub fn parse(source: Str) -> Song {
 
 fn Parser.add(edit self, token: Token) {
   place = token.place
+  if @is_between_endings() and token.symbol is not :ending_start(_) | :repeat_end {
+    fail mistake(place, "only another ending or :| can come after an ending")
+  }
+
   match token.symbol {
     :name(name) => @add_bar(name, place)
     :words(words) => @add_words(words, place)
@@ -29,6 +43,8 @@ fn Parser.add(edit self, token: Token) {
     :repeat_start => @open_repeat(place)
     :repeat_end => @close_repeat(place)
     :times(count) => @set_times(count, place)
+    :ending_start(passes) => @open_ending(passes, place)
+    :ending_end => @close_ending(place)
   }
 
   @previous = token.symbol
@@ -67,6 +83,7 @@ fn Parser.open_repeat(edit self, place: Place) {
 
 fn Parser.close_repeat(edit self, place: Place) {
   repeat = @open_repeats.pop() else fail mistake(place, "this :| has no |: before it")
+  @repeats[repeat].expect_no_open_ending()
   @repeats[repeat].end = @items.size
   @items.push(:repeat_end(repeat))
 }
@@ -84,9 +101,61 @@ fn Parser.just_closed(self) -> Size {
   repeat
 }
 
+fn Parser.open_ending(edit self, passes: [PassRange], place: Place) {
+  repeat = @open_repeats.last()
+    else fail mistake(place, "an ending has to be inside its repeat, before the :|")
+
+  edit draft = @repeats[repeat]
+  draft.expect_no_open_ending()
+  draft.open_ending = OpenEnding { place, at: @items.size }
+  for range in passes { draft.ending_passes.push((range, place)) }
+  @items.push(:ending(Ending { repeat, passes, size: 0 }))
+}
+
+fn Parser.close_ending(edit self, place: Place) {
+  repeat = @open_repeats.last() else fail mistake(place, "this ] has no [ before it")
+  open = @repeats[repeat].open_ending.take()
+    else fail mistake(place, "this ] has no [ before it in the same repeat")
+
+  size = @items.size - open.at - 1
+  :ending(ending) = edit @items[open.at] else panic("an ending was opened there")
+  ending.size = size
+}
+
+fn Parser.is_between_endings(self) -> Bool { @previous is some(:ending_end) }
+
+fn Draft.expect_no_open_ending(self) {
+  if @open_ending is some(open) { fail mistake(open.place, "this ending has no ] to close it") }
+}
+
 fn Draft.finish(self) -> Repeat {
   end = @end else fail mistake(@place, "this |: has no :| after it")
-  Repeat { start: @start, end, passes: @times else 2 }
+  highest = @ending_passes.map(((range, _)) => range.last).max() else 0
+  passes = @times else max(highest, 2)
+  if not @ending_passes.is_empty() { @check_endings(passes) }
+  Repeat { start: @start, end, passes }
+}
+
+// Each pass needs exactly one ending, so that there's no doubt which is the last. An ending for a
+// pass that never comes is allowed.
+fn Draft.check_endings(self, passes: Count) {
+  var covered = 0
+  for (range, place) in @ending_passes.sorted_by(((range, _)) => range.first) {
+    if range.first <= covered {
+      fail mistake(place, "pass {range.first} already has an ending")
+    }
+
+    if range.first > covered + 1 and covered < passes { break }
+    covered = range.last
+  }
+
+  if covered < passes {
+    missing = covered + 1
+    fail mistake(
+      @place,
+      "pass {missing} of this repeat has no ending (an empty one is [{missing}.])",
+    )
+  }
 }
 
 fn check_words(bar: Bar, verses: Count) {

@@ -60,3 +60,26 @@ test "mistakes in repeats" {
   expect refusal("|: A :|x0") == "1:8: verses and passes are counted from 1"
   expect refusal(`|: A :| "la"`) == "1:9: words have to come right after their bar"
 }
+
+test "mistakes in endings" {
+  expect refusal("A [1. B]") == "1:3: an ending has to be inside its repeat, before the :|"
+  expect refusal("|: A [1. B :| [2. C]") == "1:6: this ending has no ] to close it"
+  expect refusal("|: A [1. B [2. C] :|") == "1:6: this ending has no ] to close it"
+  expect refusal("A ]") == "1:3: this ] has no [ before it"
+  expect refusal("|: [1. |: A ] :| :|") == "1:13: this ] has no [ before it in the same repeat"
+  expect refusal("|: [1. A] B [2. C] :|")
+    == "1:11: only another ending or :| can come after an ending"
+  expect refusal("|: [1 A] :|")
+    == "1:4: an ending begins with its passes and a dot, as in [1. or [1, 3-5."
+  expect refusal("|: [1,. A] :|") == "1:4: expected a number, but found ''"
+  expect refusal("|: [3-1. A] :|") == "1:4: the passes 3-1 run backward"
+}
+
+test "each pass needs exactly one ending" {
+  expect refusal("|: [1-2. A] [2. B] :|") == "1:13: pass 2 already has an ending"
+  for source in ["|: [1. A] :|", "|: [1. A] [3. B] :|", "|: [1. A] [3. B] :|x2"] {
+    expect refusal(source) == "1:1: pass 2 of this repeat has no ending (an empty one is [2.])"
+  }
+
+  expect refusal("|: [1-2. A] [5. B] :|x2") == "accepted"
+}

@@ -3,6 +3,7 @@ import ./song { Count, Song }
 
 pub type Step =
   | bar(at: Size)
+  | take_ending(at: Size, pass: Count)
   | go_back(repeat: Size, pass: Count)  // This begins that pass.
 
 // Every verse takes the same route.
@@ -44,6 +45,12 @@ fn advance(song: Song, edit at: Size, edit passes: Passes) -> Step? {
   at += 1
   match song.items[here] {
     :bar(_) => :bar(here)
+    :ending(ending) => {
+      pass = passes.current(ending.repeat)
+      if ending.is_for(pass) { return :take_ending(here, pass) }
+      at += ending.size
+      none
+    }
     :repeat_end(repeat) => {
       pass = passes.current(repeat)
       if pass < song.repeats[repeat].passes {

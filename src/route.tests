@@ -19,6 +19,19 @@ test "an inner repeat starts afresh on each pass of the outer one" {
   expect order("|: |: A :| :|") == "A A A A"
 }
 
+test "each pass takes its own ending" {
+  expect order("|: A [1. B] [2. C] :| D") == "A B A C D"
+  expect order("|: A [1. B] [2.] :| D") == "A B A D"
+  expect order("|: 1 [1, 3-4. 2] [2,5. 3] :|") == "1 2 1 3 1 2 1 2 1 3"
+  expect order("|: [2. B] [1. A] :|") == "A B"
+  expect order("|: A [1. B] [2-9223372036854775807. C] :|x3") == "A B A C A C"
+}
+
+test "an ending belongs to the innermost repeat, and can hold another" {
+  expect order("|: |: A [1. B] [2. C] :| [1. D] [2. E] :|") == "A B A C D A B A C E"
+  expect order("|: A [1. |: B [1. C] [2. D] :|] [2. E] :|") == "A B C B D A E"
+}
+
 test "a song with too many steps is refused" {
   // Each verse has its start, two bars and one return.
   expect order("(verses 2) |: A :|", max_steps: 8) == "A A"

@@ -24,8 +24,17 @@ pub fn Bar.words_in(self, verse: Count) -> Str {
 // The passage from position `start` up to its closing sign at position `end`.
 pub data Repeat { start: Size, end: Size, passes: Count }
 
-// A `repeat` is an index into the song's repeats.
-pub type Item = bar(Bar) | repeat_end(repeat: Size)
+pub data PassRange { first: Count, last: Count }
+
+// The `size` items after this one are only sung on these passes. Here and below, a `repeat` is an
+// index into the song's repeats.
+pub data Ending { repeat: Size, passes: List<PassRange>, size: Size }
+
+pub fn Ending.is_for(self, pass: Count) -> Bool {
+  @passes.any(range => range.first <= pass <= range.last)
+}
+
+pub type Item = bar(Bar) | ending(Ending) | repeat_end(repeat: Size)
 
 // A position is an index into `items`.
 pub data Song { verses: Count, items: List<Item>, repeats: List<Repeat> }

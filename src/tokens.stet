@@ -1,15 +1,17 @@
 // Splits a song's source into tokens. No token goes past the end of its line.
 import scan { Scanner }
 import unicode
-import ./song { Count, Place, mistake }
+import ./song { Count, PassRange, Place, mistake }
 
 pub type Symbol =
-  | name(Text)     // A1
-  | words(Text)    // "la la"
-  | verses(Count)  // (verses 3)
-  | repeat_start   // |:
-  | repeat_end     // :|
-  | times(Count)   // x3
+  | name(Text)                     // A1
+  | words(Text)                    // "la la"
+  | verses(Count)                  // (verses 3)
+  | repeat_start                   // |:
+  | repeat_end                     // :|
+  | times(Count)                   // x3
+  | ending_start(List<PassRange>)  // [1, 3-5.
+  | ending_end                     // ]
 
 pub data Token { symbol: Symbol, place: Place }
 
@@ -41,6 +43,8 @@ fn read_symbol(edit input: Scanner, place: Place) -> Symbol? {
   if input.eat(":|") { return :repeat_end }
   if input.eat("|") { return none }
   if input.eat("\"") { return :words(read_words(edit input, place)) }
+  if input.eat("[") { return :ending_start(read_passes(edit input, place)) }
+  if input.eat("]") { return :ending_end }
   if input.eat("(") { return read_direction(edit input, place) }
 
   read_word(edit input, place)
@@ -74,6 +78,27 @@ fn read_words(edit input: Scanner, place: Place) -> Text {
   }
 
   words
+}
+
+const in_passes = ascii_set("0123456789,- \t")
+
+// The dot tells the passes from the first bar, whose name may be a number.
+fn read_passes(edit input: Scanner, place: Place) -> List<PassRange> {
+  written = input.eat_while(in_passes)
+  if not input.eat(".") {
+    fail mistake(place, "an ending begins with its passes and a dot, as in [1. or [1, 3-5.")
+  }
+
+  written.split(',').map(part => {
+    (from, to) = part.cut('-')
+    first = to_count(from.trim(), place)
+    last = if to is some(digits) { to_count(digits.trim(), place) } else { first }
+    if last < first {
+      fail mistake(place, "the passes {first}-{last} run backward")
+    }
+
+    PassRange { first, last }
+  })
 }
 
 // Capitals, dots and commas make no difference in a direction.
