@@ -28,8 +28,10 @@ fn Layout.bar_line(self, bar: Bar, verse: Count) -> Text {
 pub fn each_line<E>(song: Song, route: Route, emit: fn(Str) fails E) {
   layout = Layout(song)
   for verse in 1..=song.verses {
-    for step in route.steps {
-      if step is :bar(at) { emit(layout.bar_line(song.bar_at(at), verse)) }
+    for leg in route.legs {
+      for step in leg.steps {
+        if step is :bar(at) { emit(layout.bar_line(song.bar_at(at), verse)) }
+      }
     }
   }
 }

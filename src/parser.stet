@@ -1,6 +1,6 @@
 // Turns a song's source into a Song, or fails with its first Mistake.
-import ./song { Bar, Count, Ending, Item, PassRange, Place, Repeat, Song, mistake }
-import ./tokens { Symbol, Token }
+import ./song { Bar, Count, Ending, Item, Jump, PassRange, Place, Repeat, Song, mistake }
+import ./tokens { JumpWords, Symbol, Token }
 
 // An ending whose ] is still to come.
 type OpenEnding { place: Place, at: Size }
@@ -11,6 +11,7 @@ type Draft {
   start: Size,
   end: Size? = none,
   times: Count? = none,
+  is_always: Bool = false,
   ending_passes: List<(PassRange, Place)> = [],
   open_ending: OpenEnding? = none,
 }
@@ -19,7 +20,9 @@ type Parser {
   verses: Count? = none,
   items: List<Item> = [],
   repeats: List<Draft> = [],
-  open_repeats: List<Size> = [],  // The innermost is last.
+  open_repeats: List<Size> = [],     // The innermost is last.
+  segnos: Map<Count, Size> = Map(),  // The position of each sign, by its number.
+  jumps: List<Jump> = [],
   bar_places: Map<Text, Place> = Map(),
   previous: Symbol? = none,
 }
@@ -45,6 +48,9 @@ fn Parser.add(edit self, token: Token) {
     :times(count) => @set_times(count, place)
     :ending_start(passes) => @open_ending(passes, place)
     :ending_end => @close_ending(place)
+    :always => @set_always(place)
+    :segno(number) => @add_segno(number, place)
+    :jump(words) => @add_jump(words, place)
   }
 
   @previous = token.symbol
@@ -96,6 +102,14 @@ fn Parser.set_times(edit self, count: Count, place: Place) {
   @repeats[@just_closed()].times = count
 }
 
+fn Parser.set_always(edit self, place: Place) {
+  if @previous is not some(:repeat_end | :times(_)) {
+    fail mistake(place, "(always) has to come right after :| or its count")
+  }
+
+  @repeats[@just_closed()].is_always = true
+}
+
 fn Parser.just_closed(self) -> Size {
   some(:repeat_end(repeat)) = @items.last() else panic("the last item closed a repeat")
   repeat
@@ -124,6 +138,36 @@ fn Parser.close_ending(edit self, place: Place) {
 
 fn Parser.is_between_endings(self) -> Bool { @previous is some(:ending_end) }
 
+fn Parser.add_segno(edit self, number: Count, place: Place) {
+  // A jump into an ending could land in one that mustn't be sung after a jump.
+  if @open_repeats.any(repeat => @repeats[repeat].open_ending is not none) {
+    fail mistake(
+      place,
+      "a segno can't be inside an ending: put it before the endings or after the :|",
+    )
+  }
+
+  if @segnos.has(number) {
+    fail mistake(place, "this segno is already marked: give each its own number, as in (segno 2)")
+  }
+
+  @segnos[number] = @items.size
+}
+
+fn Parser.add_jump(edit self, words: JumpWords, place: Place) {
+  if not @open_repeats.is_empty() {
+    fail mistake(place, "a jump can't be inside a repeat: put it after the :|")
+  }
+
+  target = if words.segno is some(number) {
+    @segnos.get(number) else fail mistake(place, "this jump's segno has to be marked before it")
+  } else {
+    0
+  }
+
+  @jumps.push(Jump { place, at: @items.size, target, with_repeats: words.with_repeats })
+}
+
 fn Draft.expect_no_open_ending(self) {
   if @open_ending is some(open) { fail mistake(open.place, "this ending has no ] to close it") }
 }
@@ -133,7 +177,7 @@ fn Draft.finish(self) -> Repeat {
   highest = @ending_passes.map(((range, _)) => range.last).max() else 0
   passes = @times else max(highest, 2)
   if not @ending_passes.is_empty() { @check_endings(passes) }
-  Repeat { start: @start, end, passes }
+  Repeat { start: @start, end, passes, is_always: @is_always }
 }
 
 // Each pass needs exactly one ending, so that there's no doubt which is the last. An ending for a
@@ -175,5 +219,5 @@ fn Parser.finish(take self) -> Song {
     if item is :bar(bar) { check_words(bar, verses) }
   }
 
-  Song { verses, items: @items, repeats: @repeats.map(draft => draft.finish()) }
+  Song { verses, items: @items, repeats: @repeats.map(draft => draft.finish()), jumps: @jumps }
 }

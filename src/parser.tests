@@ -83,3 +83,16 @@ test "each pass needs exactly one ending" {
 
   expect refusal("|: [1-2. A] [5. B] :|x2") == "accepted"
 }
+
+test "mistakes in jumps" {
+  expect refusal("A (D.S.) (segno) B") == "1:3: this jump's segno has to be marked before it"
+  expect refusal("(segno) A (D.S. 2)") == "1:11: this jump's segno has to be marked before it"
+  expect refusal("(segno) A (segno 1)")
+    == "1:11: this segno is already marked: give each its own number, as in (segno 2)"
+  expect refusal("|: [1. |: (segno) A :|] [2.] :|")
+    == "1:11: a segno can't be inside an ending: put it before the endings or after the :|"
+  expect refusal("|: A (D.C.) :|") == "1:6: a jump can't be inside a repeat: put it after the :|"
+  expect refusal("A (D.C. twice)") == "1:3: unknown direction (D.C. twice)"
+  expect refusal("A (always)") == "1:3: (always) has to come right after :| or its count"
+  expect refusal("A D.C.") == "1:3: D.C. can't name a bar, and a direction goes in parentheses"
+}

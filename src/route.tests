@@ -4,7 +4,8 @@ import ./parser
 fn order(source: Str, max_steps: Count = 1000) -> Text {
   song = parser.parse(source)
   route = unfold(song, max_steps)
-  route.steps
+  route.legs
+    .flat_map(leg => leg.steps)
     .filter_map(step => if step is :bar(at) { song.bar_at(at).name } else { none })
     .join(" ")
 }
@@ -30,6 +31,30 @@ test "each pass takes its own ending" {
 test "an ending belongs to the innermost repeat, and can hold another" {
   expect order("|: |: A [1. B] [2. C] :| [1. D] [2. E] :|") == "A B A C D A B A C E"
   expect order("|: A [1. |: B [1. C] [2. D] :|] [2. E] :|") == "A B C B D A E"
+}
+
+test "a jump goes back to the beginning or to its segno, once" {
+  expect order("A B (D.C.) C") == "A B A B C"
+  expect order("A (segno) B (d. s.) C") == "A B B C"
+  expect order("A (segno) B (segno 2) C (D.S. 2) D (D.S.) E") == "A B C C D B C D E"
+}
+
+test "after a jump, a repeat is sung once with its last ending" {
+  expect order("|: A [1. B] [2. C] :| (D.C.)") == "A B A C A C"
+  expect order("|: A [1, 3. B] [2. C] :| (D.C.)") == "A B A C A B A B"
+  expect order("|: A [1. B] [2. C] [3. D] :|x2 (D.C.)") == "A B A C A C"
+  expect order("|: A |: B :| :| (D.C.) |: C :|") == "A B B A B B A B C"
+}
+
+test "a jump or a repeat can ask for repeats after the jump" {
+  expect order("|: A [1. B] [2. C] :| (D.C., with repeats)") == "A B A C A B A C"
+  expect order("|: A :| |: B :|x3 (always) (D.C.)") == "A A B B B A B B B"
+  expect order("|: A :| (D.C. with repeats) B (D.C.)") == "A A A A B A B"
+}
+
+test "a jump can land in the middle of a repeat" {
+  expect order("|: A (segno) B [1. C] [2. D] :| (D.S.)") == "A B C A B D B D"
+  expect order("|: A (segno) B [1. C] [2. D] :| (D.S. with repeats)") == "A B C A B D B C A B D"
 }
 
 test "a song with too many steps is refused" {

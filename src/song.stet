@@ -21,8 +21,9 @@ pub fn Bar.words_in(self, verse: Count) -> Str {
   }
 }
 
-// The passage from position `start` up to its closing sign at position `end`.
-pub data Repeat { start: Size, end: Size, passes: Count }
+// The passage from position `start` up to its closing sign at position `end`. One that
+// `is_always` taken is repeated even after a jump.
+pub data Repeat { start: Size, end: Size, passes: Count, is_always: Bool }
 
 pub data PassRange { first: Count, last: Count }
 
@@ -36,8 +37,11 @@ pub fn Ending.is_for(self, pass: Count) -> Bool {
 
 pub type Item = bar(Bar) | ending(Ending) | repeat_end(repeat: Size)
 
+// Singers who reach position `at` go back to `target`. A jump is never inside a repeat.
+pub data Jump { place: Place, at: Size, target: Size, with_repeats: Bool }
+
 // A position is an index into `items`.
-pub data Song { verses: Count, items: List<Item>, repeats: List<Repeat> }
+pub data Song { verses: Count, items: List<Item>, repeats: List<Repeat>, jumps: List<Jump> }
 
 pub fn Song.bar_at(self, at: Size) -> read Bar {
   :bar(bar) = @items[at] else panic("only a bar's position is looked up")

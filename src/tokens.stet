@@ -12,6 +12,12 @@ pub type Symbol =
   | times(Count)                   // x3
   | ending_start(List<PassRange>)  // [1, 3-5.
   | ending_end                     // ]
+  | always                         // (always)
+  | segno(number: Count)           // (segno 2)
+  | jump(JumpWords)                // (D.S. 2 with repeats)
+
+// A jump with no `segno` goes to the beginning.
+pub data JumpWords { segno: Count?, with_repeats: Bool }
 
 pub data Token { symbol: Symbol, place: Place }
 
@@ -61,6 +67,11 @@ fn read_word(edit input: Scanner, place: Place) -> Symbol {
     return :times(to_count(digits, place))
   }
 
+  // A direction that lost its parentheses mustn't quietly become a bar.
+  if name.lower_ascii().replace(".", "")[..] is "dc" | "ds" | "segno" | "always" {
+    fail mistake(place, "{name} can't name a bar, and a direction goes in parentheses")
+  }
+
   :name(name)
 }
 
@@ -107,9 +118,28 @@ fn read_direction(edit input: Scanner, place: Place) -> Symbol {
   if not input.eat(")") { fail mistake(place, "this ( has no ) on its line") }
 
   plain = written.lower_ascii().replace(".", " ").replace(",", " ")
-  match unicode.words(plain) {
+  to_direction(unicode.words(plain), place)
+    else fail mistake(place, "unknown direction ({written})")
+}
+
+fn to_direction(words: [Str], place: Place) -> Symbol? {
+  match words {
     ["verses", digits] => :verses(to_count(digits, place))
-    else => fail mistake(place, "unknown direction ({written})")
+    ["always"] => :always
+    ["segno"] => :segno(1)
+    ["segno", digits] => :segno(to_count(digits, place))
+    ["d", "c", ..] => to_jump(none, words[2..])
+    ["d", "s", digits, ..] if is_number(digits) => to_jump(to_count(digits, place), words[3..])
+    ["d", "s", ..] => to_jump(1, words[2..])
+    else => none
+  }
+}
+
+fn to_jump(segno: Count?, words: [Str]) -> Symbol? {
+  match words {
+    [] => :jump(JumpWords { segno, with_repeats: false })
+    ["with", "repeats"] => :jump(JumpWords { segno, with_repeats: true })
+    else => none
   }
 }
 
