@@ -32,6 +32,29 @@ test "each verse has the same bars, with its own words" with scenarios {
   })
 }
 
+test "only the last verse goes on to the coda" with scenarios {
+  source = `(verses 2) A "a" "b" (to coda) B (D.C. al coda) (coda) Z "z"`
+  with_tool(() => {
+    expect run_command("", input: source) == printed([
+      "verse 1  A  a",
+      "verse 1  B",
+      "verse 1  A  a",
+      "verse 2  A  b",
+      "verse 2  B",
+      "verse 2  A  b",
+      "verse 2  Z  z",
+    ])
+  })
+}
+
+test "an endless loop prints no bars" with scenarios {
+  reason = "singers come back to this jump without being able to leave at a (fine)"
+  with_tool(() => {
+    expect run_command("", input: "A (D.C. al fine)")
+      == refused("<stdin>:1:3: error: endless loop: {reason}")
+  })
+}
+
 test "a song that can't be read prints no bars" with scenarios {
   with_tool(() => {
     expect run_command("x") == refused("unfold: \"x\": no such file or folder")

@@ -1,5 +1,5 @@
 // Turns a song's source into a Song, or fails with its first Mistake.
-import ./song { Bar, Count, Ending, Item, Jump, PassRange, Place, Repeat, Song, mistake }
+import ./song { Bar, Count, Ending, Exit, Item, Jump, PassRange, Place, Repeat, Song, mistake }
 import ./tokens { JumpWords, Symbol, Token }
 
 // An ending whose ] is still to come.
@@ -23,6 +23,8 @@ type Parser {
   open_repeats: List<Size> = [],     // The innermost is last.
   segnos: Map<Count, Size> = Map(),  // The position of each sign, by its number.
   jumps: List<Jump> = [],
+  exits: List<(Exit, Place)> = [],
+  coda_at: Size? = none,
   bar_places: Map<Text, Place> = Map(),
   previous: Symbol? = none,
 }
@@ -51,6 +53,8 @@ fn Parser.add(edit self, token: Token) {
     :always => @set_always(place)
     :segno(number) => @add_segno(number, place)
     :jump(words) => @add_jump(words, place)
+    :exit(exit) => @add_exit(exit, place)
+    :coda => @start_coda(place)
   }
 
   @previous = token.symbol
@@ -76,6 +80,13 @@ fn Parser.add_bar(edit self, name: Str, place: Place) {
 fn Parser.add_words(edit self, words: Str, place: Place) {
   if @previous is not some(:name(_) | :words(_)) {
     fail mistake(place, "words have to come right after their bar")
+  }
+
+  if @coda_at is not none and @previous is some(:words(_)) {
+    fail mistake(
+      place,
+      "the coda is only sung in the last verse, so its bars have one set of words",
+    )
   }
 
   :bar(bar) = edit @items[@items.size - 1] else panic("the last token was a bar or its words")
@@ -159,13 +170,50 @@ fn Parser.add_jump(edit self, words: JumpWords, place: Place) {
     fail mistake(place, "a jump can't be inside a repeat: put it after the :|")
   }
 
+  if @coda_at is not none {
+    fail mistake(place, "the coda closes the song, so it can't have a jump")
+  }
+
   target = if words.segno is some(number) {
     @segnos.get(number) else fail mistake(place, "this jump's segno has to be marked before it")
   } else {
     0
   }
 
-  @jumps.push(Jump { place, at: @items.size, target, with_repeats: words.with_repeats })
+  @jumps.push(Jump {
+    place,
+    at: @items.size,
+    target,
+    until: words.until,
+    with_repeats: words.with_repeats,
+  })
+}
+
+fn Parser.add_exit(edit self, exit: Exit, place: Place) {
+  if @coda_at is not none {
+    fail mistake(place, "{exit.mark} has to come before the coda")
+  }
+
+  @exits.push((exit, place))
+  @items.push(:exit(exit))
+}
+
+fn Parser.start_coda(edit self, place: Place) {
+  if @coda_at is not none { fail mistake(place, "the song already has a coda") }
+  if not @open_repeats.is_empty() { fail mistake(place, "the coda can't begin inside a repeat") }
+  @coda_at = @items.size
+}
+
+// A (to coda) that no jump asks for is allowed, since its effect is that the coda is never sung.
+// An idle (fine) would leave no such trace.
+fn Parser.check_exits(self) {
+  has_al_fine = @jumps.any(jump => jump.until is some(:fine))
+  for (exit, place) in @exits {
+    match exit {
+      :coda => if @coda_at is none { fail mistake(place, "the song has no (coda) to go to") }
+      :fine => if not has_al_fine { fail mistake(place, "(fine) needs a jump that says al fine") }
+    }
+  }
 }
 
 fn Draft.expect_no_open_ending(self) {
@@ -214,10 +262,13 @@ fn Parser.finish(take self) -> Song {
     fail mistake(Place { line: 1, column: 1 }, "the song has no bars")
   }
 
+  @check_exits()
   verses = @verses else 1
   for item in @items {
     if item is :bar(bar) { check_words(bar, verses) }
   }
 
-  Song { verses, items: @items, repeats: @repeats.map(draft => draft.finish()), jumps: @jumps }
+  repeats = @repeats.map(draft => draft.finish())
+  coda_at = @coda_at else @items.size
+  Song { verses, items: @items, repeats, jumps: @jumps, coda_at }
 }

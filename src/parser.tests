@@ -96,3 +96,16 @@ test "mistakes in jumps" {
   expect refusal("A (always)") == "1:3: (always) has to come right after :| or its count"
   expect refusal("A D.C.") == "1:3: D.C. can't name a bar, and a direction goes in parentheses"
 }
+
+test "mistakes in codas and exits" {
+  expect refusal("A (to coda) (D.C. al coda)") == "1:3: the song has no (coda) to go to"
+  expect refusal("A (fine) B (D.C.)") == "1:3: (fine) needs a jump that says al fine"
+  expect refusal("A (coda) B (to coda)") == "1:12: (to coda) has to come before the coda"
+  expect refusal("A (coda) B (D.C.)") == "1:12: the coda closes the song, so it can't have a jump"
+  expect refusal("A (coda) B (coda)") == "1:12: the song already has a coda"
+  expect refusal("|: A (coda) B :|") == "1:6: the coda can't begin inside a repeat"
+  expect refusal(`(verses 2) A (coda) Z "y" "z"`)
+    == "1:27: the coda is only sung in the last verse, so its bars have one set of words"
+  expect refusal("A (D.C. al segno)") == "1:3: unknown direction (D.C. al segno)"
+  expect refusal("A Fine") == "1:3: Fine can't name a bar, and a direction goes in parentheses"
+}

@@ -1,16 +1,17 @@
 // Works out the route that singers take through a song.
-import ./song { Count, Jump, Repeat, Song }
+import ./song { Count, Exit, Jump, Repeat, Song, mistake }
 
 pub type Step =
   | bar(at: Size)
   | take_ending(at: Size, pass: Count)
   | go_back(repeat: Size, pass: Count)  // This begins that pass.
+  | leave(Exit)
 
-// What's sung from the start of a verse, or from a jump, until the next jump.
+// What's sung from the start of a verse, or from a jump, until the next jump or an exit.
 pub data Leg { after: Jump?, steps: List<Step> }
 
-// Every verse takes the same route.
-pub data Route { legs: List<Leg> }
+// Every verse takes the same legs, and only the last goes on to the coda.
+pub data Route { legs: List<Leg>, coda: Leg? }
 
 // The song takes more steps than it was allowed.
 pub data TooLong {}
@@ -40,12 +41,24 @@ fn Passes.current(self, song: Song, repeat: Size) -> Count {
   (@returns.get(repeat) else 0) + 1
 }
 
+// An exit is only taken after a jump that asks for it, and on the last pass of every repeat that
+// it's in.
+fn Passes.allow_exit(self, song: Song, exit: Exit, at: Size) -> Bool {
+  if @after?.until != exit { return false }
+  for index, repeat in song.repeats {
+    if repeat.start <= at < repeat.end and @current(song, index) < repeat.passes { return false }
+  }
+
+  true
+}
+
 fn sing(song: Song, stretch: Stretch, edit budget: Budget) -> Leg {
   var steps = List<Step>(), passes = Passes { after: stretch.after }, at = stretch.from
   while at < stretch.to {
     step = advance(song, edit at, edit passes) else continue
     budget.spend(stretch.times)
     steps.push(step)
+    if step is :leave(_) { break }
   }
 
   Leg { after: stretch.after, steps }
@@ -63,6 +76,7 @@ fn advance(song: Song, edit at: Size, edit passes: Passes) -> Step? {
       at += ending.size
       none
     }
+    :exit(exit) => if passes.allow_exit(song, exit, here) { :leave(exit) } else { none }
     :repeat_end(repeat) => {
       pass = passes.current(song, repeat)
       if pass < song.repeats[repeat].passes {
@@ -78,11 +92,31 @@ fn advance(song: Song, edit at: Size, edit passes: Passes) -> Step? {
   }
 }
 
-// Where the music that comes before jump number `index` stops.
-fn stop_before(song: Song, index: Size) -> Size { song.jumps.get(index)?.at else song.items.size }
+// Where the music that comes before jump number `index` stops. Nobody just walks into the coda.
+fn stop_before(song: Song, index: Size) -> Size { song.jumps.get(index)?.at else song.coda_at }
 
-// Takes each jump once, in the order that they're written. Starting a verse and taking a jump
-// count as steps too.
+// Sings from a jump's target to the exit that it asks for.
+fn sing_to_exit(song: Song, jump: Jump, exit: Exit, edit budget: Budget) -> Leg {
+  stretch = Stretch { from: jump.target, to: jump.at, after: jump, times: song.verses }
+  leg = sing(song, stretch, edit budget)
+  if leg.steps.last() is not some(:leave(_)) {
+    reason = "singers come back to this jump without being able to leave at a {exit.mark}"
+    fail mistake(jump.place, "endless loop: {reason}")
+  }
+
+  leg
+}
+
+fn sing_coda(song: Song, jump: Jump, edit budget: Budget) -> Leg {
+  sing(
+    song,
+    Stretch { from: song.coda_at, to: song.items.size, after: jump, times: 1 },
+    edit budget,
+  )
+}
+
+// Takes each jump once, in the order that they're written, until one leads to an exit. Starting a
+// verse and taking a jump count as steps too.
 pub fn unfold(song: Song, max_steps: Count) -> Route {
   var budget = Budget { left: max_steps }
   budget.spend(song.verses)
@@ -91,11 +125,16 @@ pub fn unfold(song: Song, max_steps: Count) -> Route {
 
   for index, jump in song.jumps {
     budget.spend(song.verses)
+    if jump.until is some(exit) {
+      legs.push(sing_to_exit(song, jump, exit, edit budget))
+      coda = if exit is :coda { sing_coda(song, jump, edit budget) } else { none }
+      return Route { legs, coda }
+    }
+
     to = stop_before(song, index + 1)
-    legs.push(
-      sing(song, Stretch { from: jump.target, to, after: jump, times: song.verses }, edit budget)
-    )
+    onward = Stretch { from: jump.target, to, after: jump, times: song.verses }
+    legs.push(sing(song, onward, edit budget))
   }
 
-  Route { legs }
+  Route { legs, coda: none }
 }

@@ -1,13 +1,13 @@
 import ./parser
+import ./song { Mistake, Place }
 
-// Returns the names of the bars that a verse sings.
+// Returns the names of the bars that the last verse sings.
 fn order(source: Str, max_steps: Count = 1000) -> Text {
   song = parser.parse(source)
   route = unfold(song, max_steps)
-  route.legs
-    .flat_map(leg => leg.steps)
-    .filter_map(step => if step is :bar(at) { song.bar_at(at).name } else { none })
-    .join(" ")
+  var steps = route.legs.flat_map(leg => leg.steps)
+  if route.coda is some(coda) { steps.extend(coda.steps) }
+  steps.filter_map(step => if step is :bar(at) { song.bar_at(at).name } else { none }).join(" ")
 }
 
 test "a repeat is sung twice, or as often as it says" {
@@ -57,10 +57,50 @@ test "a jump can land in the middle of a repeat" {
   expect order("|: A (segno) B [1. C] [2. D] :| (D.S. with repeats)") == "A B C A B D B C A B D"
 }
 
+test "an exit is only taken after the jump that asks for it" {
+  expect order("A (segno) B (to coda) C (D.S. al coda) (coda) Z") == "A B C B Z"
+  expect order("|: A (to coda) B :| (D.C. al coda) (coda) Z") == "A B A B A Z"
+  expect order("A (to coda) B (D.C.) C (D.C. al coda) (coda) Z") == "A B A B C A Z"
+  expect order("A (fine) B (to coda) C (D.C. al coda) (D.C. al fine) (coda) Z") == "A B C A B Z"
+  expect order("A (to coda) B (fine) C (D.C. al fine) (coda) Z") == "A B C A B"
+  expect order("A (to coda) B (coda) Z") == "A B"
+}
+
+test "an exit in a repeat waits for the last pass" {
+  expect order("|: A (fine) B :| (D.C. al fine with repeats)") == "A B A B A B A"
+  expect order("|: |: A (fine) :| B :| (D.C. al fine with repeats)") == "A A B A A B A A B A A"
+  expect order("|: A [1. B] [2. C (fine)] :| D (D.C. al fine)") == "A B A C D A C"
+}
+
+test "a repeat in the coda comes after the jump too" {
+  expect order("A (to coda) (D.C. al coda) (coda) |: Y :| |: Z :| (always)") == "A A Y Z Z"
+  expect order("A (to coda) (D.C. al coda with repeats) (coda) |: Z :|") == "A A Z Z"
+}
+
+test "a jump that can't reach its exit is an endless loop" {
+  source = each(
+    "A\n(D.C. al coda) (coda) Z",
+    "A (to coda) (segno) B\n(D.S. al coda) (coda) Z",
+    "A\n(D.C. al coda) (to coda) (coda) Z",
+    "|: A [1. B (to coda)] [2. C] :|\n(D.C. al coda) (coda) Z",
+    "|: A [1. B (to coda)] [2. C] :|\n(D.C. al coda with repeats) (coda) Z",
+  )
+  expect order(source) fails Mistake {
+    place: Place { line: 2, column: 1 },
+    message: "endless loop: singers come back to this jump without being able to leave at a (to coda)",
+  }
+}
+
 test "a song with too many steps is refused" {
   // Each verse has its start, two bars and one return.
   expect order("(verses 2) |: A :|", max_steps: 8) == "A A"
   expect order("(verses 2) |: A :|", max_steps: 7) fails TooLong {}
+
+  // Each verse has its start, two bars, the jump and the exit, and the coda is counted once.
+  with_coda = "(verses 2) A (to coda) (D.C. al coda) (coda) Z"
+  expect order(with_coda, max_steps: 11) == "A A Z"
+  expect order(with_coda, max_steps: 10) fails TooLong {}
+
   expect order("(verses 9223372036854775807) A") fails TooLong {}
   expect order("A |: :|x9223372036854775807") fails TooLong {}
 }

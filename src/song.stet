@@ -35,13 +35,26 @@ pub fn Ending.is_for(self, pass: Count) -> Bool {
   @passes.any(range => range.first <= pass <= range.last)
 }
 
-pub type Item = bar(Bar) | ending(Ending) | repeat_end(repeat: Size)
+// A mark at which singers may leave after a jump: for the coda, or to end the verse.
+pub table Exit | mark: Str {
+  coda         | "(to coda)"
+  fine         | "(fine)"
+}
 
-// Singers who reach position `at` go back to `target`. A jump is never inside a repeat.
-pub data Jump { place: Place, at: Size, target: Size, with_repeats: Bool }
+pub type Item = bar(Bar) | ending(Ending) | exit(Exit) | repeat_end(repeat: Size)
 
-// A position is an index into `items`.
-pub data Song { verses: Count, items: List<Item>, repeats: List<Repeat>, jumps: List<Jump> }
+// Singers who reach position `at` go back to `target`. A jump is never inside a repeat. With
+// `until`, as in "al coda", they leave at that exit. Without it, they sing on past the jump.
+pub data Jump { place: Place, at: Size, target: Size, until: Exit?, with_repeats: Bool }
+
+// A position is an index into `items`. The coda is the items from `coda_at` on, which may be none.
+pub data Song {
+  verses: Count,
+  items: List<Item>,
+  repeats: List<Repeat>,
+  jumps: List<Jump>,
+  coda_at: Size,
+} where coda_at <= items.size, every jump in jumps { jump.at <= coda_at }
 
 pub fn Song.bar_at(self, at: Size) -> read Bar {
   :bar(bar) = @items[at] else panic("only a bar's position is looked up")

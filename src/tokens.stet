@@ -1,7 +1,7 @@
 // Splits a song's source into tokens. No token goes past the end of its line.
 import scan { Scanner }
 import unicode
-import ./song { Count, PassRange, Place, mistake }
+import ./song { Count, Exit, PassRange, Place, mistake }
 
 pub type Symbol =
   | name(Text)                     // A1
@@ -14,10 +14,12 @@ pub type Symbol =
   | ending_end                     // ]
   | always                         // (always)
   | segno(number: Count)           // (segno 2)
-  | jump(JumpWords)                // (D.S. 2 with repeats)
+  | jump(JumpWords)                // (D.S. 2 al coda with repeats)
+  | exit(Exit)                     // (to coda) or (fine)
+  | coda                           // (coda)
 
 // A jump with no `segno` goes to the beginning.
-pub data JumpWords { segno: Count?, with_repeats: Bool }
+pub data JumpWords { segno: Count?, until: Exit?, with_repeats: Bool }
 
 pub data Token { symbol: Symbol, place: Place }
 
@@ -68,7 +70,7 @@ fn read_word(edit input: Scanner, place: Place) -> Symbol {
   }
 
   // A direction that lost its parentheses mustn't quietly become a bar.
-  if name.lower_ascii().replace(".", "")[..] is "dc" | "ds" | "segno" | "always" {
+  if name.lower_ascii().replace(".", "")[..] is "dc" | "ds" | "segno" | "always" | "coda" | "fine" {
     fail mistake(place, "{name} can't name a bar, and a direction goes in parentheses")
   }
 
@@ -126,6 +128,9 @@ fn to_direction(words: [Str], place: Place) -> Symbol? {
   match words {
     ["verses", digits] => :verses(to_count(digits, place))
     ["always"] => :always
+    ["coda"] => :coda
+    ["to", "coda"] => :exit(:coda)
+    ["fine"] => :exit(:fine)
     ["segno"] => :segno(1)
     ["segno", digits] => :segno(to_count(digits, place))
     ["d", "c", ..] => to_jump(none, words[2..])
@@ -136,9 +141,11 @@ fn to_direction(words: [Str], place: Place) -> Symbol? {
 }
 
 fn to_jump(segno: Count?, words: [Str]) -> Symbol? {
-  match words {
-    [] => :jump(JumpWords { segno, with_repeats: false })
-    ["with", "repeats"] => :jump(JumpWords { segno, with_repeats: true })
+  until = if words is ["al", exit, ..] { Exit.from_name(exit) } else { none }
+  rest = if until is none { words } else { words[2..] }
+  match rest {
+    [] => :jump(JumpWords { segno, until, with_repeats: false })
+    ["with", "repeats"] => :jump(JumpWords { segno, until, with_repeats: true })
     else => none
   }
 }
