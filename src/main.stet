@@ -5,11 +5,14 @@ import ./listing
 import ./parser
 import ./route { TooLong }
 import ./song { Count, Mistake, Place }
+import ./unsung
 
+const exit_unsung_bars: u8 = 1
 const exit_refused: u8 = 2
 const exit_output_lost: u8 = 3
 
-// Prints a song's bars in sung order. With no FILE, or with -, it reads standard input.
+// Prints a song's bars in sung order, and reports any that are never sung. With no FILE, or with -,
+// it reads standard input.
 data Options {
   file: cli.FileOrDash?,
   max_steps: Count = 1_000_000,  // refuse a song as endless if it takes more steps than this
@@ -38,7 +41,14 @@ fn run(options: Options, file: cli.File?) -> u8 {
     return io.report(exit_output_lost, "unfold: the output is incomplete: {e}")
   }
 
-  0
+  missed = unsung.find(parsed, sung)
+  for at in missed {
+    bar = parsed.bar_at(at)
+    reason = unsung.reason(parsed, sung, at)
+    print_at(file, bar.place, "bar {bar.name} is never sung: {reason.explanation}")
+  }
+
+  if missed.is_empty() { 0 } else { exit_unsung_bars }
 }
 
 fn main() -> u8 {

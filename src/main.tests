@@ -47,6 +47,19 @@ test "only the last verse goes on to the coda" with scenarios {
   })
 }
 
+test "unsung bars are reported with their places, beside the sung order" with scenarios {
+  with_tool(() => {
+    write_file("b.song", "|: A [1. B] [2. C] :|x1 (fine)\n(D.C. al fine) D\n(coda)\n  Z\n")
+    expect run_command("b.song") == CommandResult {
+      exit_code: 1,
+      stdout: "verse 1  A\nverse 1  B\nverse 1  A\nverse 1  B\n",
+      stderr: "b.song:1:17: bar C is never sung: it is in an ending that is never taken\n"
+        + "b.song:2:16: bar D is never sung: every verse has ended before it\n"
+        + "b.song:4:3: bar Z is never sung: no jump leads to the coda\n",
+    }
+  })
+}
+
 test "an endless loop prints no bars" with scenarios {
   reason = "singers come back to this jump without being able to leave at a (fine)"
   with_tool(() => {
