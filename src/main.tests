@@ -1,5 +1,6 @@
 // These tests run the real main on a simulated machine.
 import server/scenarios { CommandResult, run_command, start_command, write_file }
+import ./model
 
 fn with_tool(scene: fn()) {
   scenarios.run(main, autostart: false, files: [("a.song", "A B\n")], scene)
@@ -93,5 +94,88 @@ test "a reader that goes away ends the tool with 141" with scenarios {
     process = start_command("a.song")
     process.close_output()
     expect process.wait_for_exit(1m) == 141
+  })
+}
+
+// Runs a made-up song, compares the outcome with the model's, and returns the exit code.
+fn compare_with_model(seed: u64) -> Int {
+  sample = model.compose(seed)
+  lines = sample.source_lines()
+  outcome = run_command("", input: lines.join("\n"))
+  sung = sample.sing() else {
+    expect outcome.exit_code == 2 and outcome.stdout == ""
+    expect outcome.stderr.contains("error: endless loop")
+    return 2
+  }
+
+  var unsung = List<Text>()
+  for index, line in lines {
+    if line.starts_with("B") and not sung.any(((_, name)) => name == line) {
+      unsung.push("<stdin>:{index + 1}:1: bar {line} is never sung")
+    }
+  }
+
+  exit_code = if unsung.is_empty() { 0 } else { 1 }
+  expect outcome.stdout == sung.map(((verse, name)) => "verse {verse}  {name}\n").join("")
+  expect outcome.stderr.lines().map(line => copy line.cut_last(':').0) == unsung
+  expect outcome.exit_code == exit_code
+  exit_code
+}
+
+test "any song is sung as the model sings it" (seed: u64) with scenarios {
+  with_tool(() => { _ = compare_with_model(seed) })
+}
+
+test "a fixed set of songs matches the model, and has plenty of each outcome" with scenarios {
+  set_time_limit(120s)
+  with_tool(() => {
+    var counts = [0; 3]
+    for seed in 0..1500 { counts[compare_with_model(u64(seed))] += 1 }
+    expect counts.all(count => count >= 150)
+  })
+}
+
+const pieces: List<Text> = [
+  "A",
+  "B",
+  "C",
+  "é",
+  "\"la\"",
+  "\"",
+  "\\",
+  "|:",
+  ":|",
+  "x3",
+  "x9223372036854775807",
+  "[1.",
+  "[2.",
+  "[2-9223372036854775807.",
+  "[",
+  "]",
+  "(verses 2)",
+  "(always)",
+  "(segno)",
+  "(D.S.)",
+  "(D.C.)",
+  "(D.S. al coda)",
+  "(D.C. al fine with repeats)",
+  "(to coda)",
+  "(fine)",
+  "(coda)",
+  "(",
+  "#",
+  "\n",
+]
+
+test "any jumble of notation is sung or refused, and never crashes" (picks: List<u8>, seed: u8)
+    with scenarios {
+  // The jumble replaces one token of a valid song, so that it gets past the first checks.
+  var lines = model.compose(seed).source_lines()
+  lines[Int(seed) % lines.size] = picks.map(pick => pieces[Int(pick) % pieces.size]).join(" ")
+  with_tool(() => {
+    outcome = run_command("--max-steps 5000", input: lines.join("\n"))
+    expect outcome.exit_code is 0 | 1 | 2
+    expect (outcome.exit_code == 2) == outcome.stderr.contains(": error: ")
+    if outcome.exit_code == 2 { expect outcome.stdout == "" }
   })
 }
