@@ -15,6 +15,7 @@ const exit_output_lost: u8 = 3
 // it reads standard input.
 data Options {
   file: cli.FileOrDash?,
+  cues: Bool,                    // also print each repeat, ending, jump and exit as it's taken
   max_steps: Count = 1_000_000,  // refuse a song as endless if it takes more steps than this
 }
 
@@ -37,7 +38,9 @@ fn run(options: Options, file: cli.File?) -> u8 {
   parsed = parser.parse(source)
   sung = route.unfold(parsed, options.max_steps)
 
-  io.with_stdout(add => listing.each_line(parsed, sung, line => add("{line}\n"))) catch e {
+  io.with_stdout(
+    add => listing.each_line(parsed, sung, options.cues, line => add("{line}\n"))
+  ) catch e {
     return io.report(exit_output_lost, "unfold: the output is incomplete: {e}")
   }
 

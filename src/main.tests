@@ -48,6 +48,32 @@ test "only the last verse goes on to the coda" with scenarios {
   })
 }
 
+test "cues explain each turn" with scenarios {
+  with_tool(() => {
+    source = "A (segno) |: B [1.] [2. (to coda)] :|\n(D.S. al coda) (coda) Z"
+    expect run_command("--cues", input: source) == printed([
+      "verse 1  A",
+      "verse 1  B",
+      "verse 1  > ending 1",
+      "verse 1  > repeat: pass 2 of 2",
+      "verse 1  B",
+      "verse 1  > ending 2",
+      "verse 1  > jump on line 2: back to the segno, without repeats",
+      "verse 1  B",
+      "verse 1  > ending 2",
+      "verse 1  > to the coda",
+      "verse 1  Z",
+    ])
+    expect run_command("--cues", input: "(fine) A (D.C. al fine with repeats)") == printed([
+      "verse 1  A",
+      "verse 1  > jump on line 1: back to the beginning, with repeats",
+      "verse 1  > fine",
+    ])
+    expect run_command("--cues", input: "(verses 2) A (to coda) (D.C. al coda) (coda) Z").stdout
+      .contains("verse 1  > to the next verse\nverse 2  A\n")
+  })
+}
+
 test "unsung bars are reported with their places, beside the sung order" with scenarios {
   with_tool(() => {
     write_file("b.song", "|: A [1. B] [2. C] :|x1 (fine)\n(D.C. al fine) D\n(coda)\n  Z\n")
