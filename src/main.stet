@@ -1,10 +1,11 @@
 // The unfold command. This is the only module that reads or prints anything.
 import cli
 import io
+import scan
 import ./listing
 import ./parser
 import ./route { TooLong }
-import ./song { Count, Mistake, Place }
+import ./song { Count, Mistake, Place, mistake }
 import ./unsung
 
 const exit_unsung_bars: u8 = 1
@@ -23,8 +24,12 @@ Options is cli.Cli { file as "FILE" }
 
 fn read_source(file: cli.File?) -> Text {
   bytes = io.reader_or_stdin(file?.path()).read_all()
-  bytes.into_text()
-    else fail Mistake { place: Place { line: 1, column: 1 }, message: "the song isn't UTF-8 text" }
+  if bytes.utf8() is some(text) { return text }
+
+  readable = bytes.utf8_lossy()
+  first_bad = readable.find_bytes("\u{fffd}") else panic("a byte was replaced")
+  position = scan.position(readable, first_bad)
+  fail mistake(Place { line: position.line, column: position.column }, "the song isn't UTF-8 text")
 }
 
 fn source_name(file: cli.File?) -> Str { file?.text() else "<stdin>" }
@@ -59,7 +64,7 @@ fn main() -> u8 {
   file = options.file?.file()
   run(options, file) catch e {
     match e {
-      Mistake(mistake) => print_at(file, mistake.place, "error: {mistake.message}")
+      Mistake(found) => print_at(file, found.place, "error: {found.message}")
       TooLong(_) => {
         reason = "the song takes more than {options.max_steps.with_commas()} steps"
         io.print_error(

@@ -100,9 +100,9 @@ test "a song that can't be read prints no bars" with scenarios {
     expect run_command("x") == refused("unfold: \"x\": no such file or folder")
     expect run_command("", input: "A ?") == refused("<stdin>:1:3: error: unexpected character '?'")
 
-    write_file("latin1.song", concat(["caf", [0xe9]]))
+    write_file("latin1.song", concat(["A\nB caf", [0xe9]]))
     expect run_command("latin1.song")
-      == refused("latin1.song:1:1: error: the song isn't UTF-8 text")
+      == refused("latin1.song:2:6: error: the song isn't UTF-8 text")
   })
 }
 
