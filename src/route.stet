@@ -13,6 +13,19 @@ pub data Leg { after: Jump?, steps: List<Step> }
 // Every verse takes the same legs, and only the last goes on to the coda.
 pub data Route { legs: List<Leg>, coda: Leg? }
 
+// Singers stay before position `limit`, and only leave at the exit that their jump asks for.
+spec fn stays_before(leg: Leg, limit: Int) -> Bool {
+  every step in leg.steps {
+    match step {
+      :bar(at) => at < limit
+      :leave(exit) => leg.after is some(jump) and jump.until == exit
+      else => true
+    }
+  }
+}
+
+spec fn leaves_at(leg: Leg, exit: Exit) -> Bool { leg.steps.last() == :leave(exit) }
+
 // The song takes more steps than it was allowed.
 pub data TooLong {}
 
@@ -53,8 +66,15 @@ fn Passes.allow_exit(self, song: Song, exit: Exit, at: Size) -> Bool {
 }
 
 fn sing(song: Song, stretch: Stretch, edit budget: Budget) -> Leg {
+  claim if succeeds {
+    result.after == stretch.after and stays_before(result, stretch.to)
+  }
+
   var steps = List<Step>(), passes = Passes { after: stretch.after }, at = stretch.from
   while at < stretch.to {
+    // Going back is a step, and everything else moves forward.
+    decreases (max(budget.left, 0), stretch.to - at)
+
     step = advance(song, edit at, edit passes) else continue
     budget.spend(stretch.times)
     steps.push(step)
@@ -118,6 +138,25 @@ fn sing_coda(song: Song, jump: Jump, edit budget: Budget) -> Leg {
 // Takes each jump once, in the order that they're written, until one leads to an exit. Starting a
 // verse and taking a jump count as steps too.
 pub fn unfold(song: Song, max_steps: Count) -> Route {
+  claim terminates
+
+  // A verse begins with no jump behind it, and then takes the song's own jumps in order.
+  claim if succeeds {
+    1 <= result.legs.size <= song.jumps.size + 1
+      and result.legs[0].after is none
+      and every i in 1..result.legs.size { result.legs[i].after == song.jumps[i - 1] }
+  }
+
+  // No bar of the coda is sung among the legs, and no exit is taken before its jump.
+  claim if succeeds {
+    every leg in result.legs { stays_before(leg, song.coda_at) }
+  }
+
+  // The coda is sung if, and only if, the verse ends by leaving for it.
+  claim if succeeds {
+    result.legs.last() is some(last) and (result.coda is not none) == leaves_at(last, :coda)
+  }
+
   var budget = Budget { left: max_steps }
   budget.spend(song.verses)
   opening = Stretch { from: 0, to: stop_before(song, 0), after: none, times: song.verses }
