@@ -26,6 +26,34 @@ spec fn stays_before(leg: Leg, limit: Int) -> Bool {
 
 spec fn leaves_at(leg: Leg, exit: Exit) -> Bool { leg.steps.last() == :leave(exit) }
 
+// Unless the repeat asks otherwise, singers don't go back, and only take the last pass's ending.
+spec fn is_without_repeats(song: Song, step: Step) -> Bool {
+  match step {
+    :go_back(index, _) => song.repeats.get(index) is some(repeat) and repeat.is_always
+    :take_ending(at, _) => song.items.get(at) is some(:ending(ending))
+      and song.repeats.get(ending.repeat) is some(repeat)
+      and (repeat.is_always
+        or any range in ending.passes { range.first <= repeat.passes <= range.last })
+    else => true
+  }
+}
+
+spec fn has_no_bar_twice(steps: [Step]) -> Bool {
+  every j in 0..steps.size {
+    every i in 0..j {
+      if steps[i] is :bar(first) and steps[j] is :bar(second) { first < second }
+    }
+  }
+}
+
+// The rule for what follows a jump, and then the harm that it's there to prevent.
+spec fn obeys_jump(song: Song, leg: Leg) -> Bool {
+  if leg.after is some(jump) and not jump.with_repeats {
+    (every step in leg.steps { is_without_repeats(song, step) })
+      and if every repeat in song.repeats { not repeat.is_always } { has_no_bar_twice(leg.steps) }
+  }
+}
+
 // The song takes more steps than it was allowed.
 pub data TooLong {}
 
@@ -69,6 +97,8 @@ fn sing(song: Song, stretch: Stretch, edit budget: Budget) -> Leg {
   claim if succeeds {
     result.after == stretch.after and stays_before(result, stretch.to)
   }
+
+  claim if succeeds { obeys_jump(song, result) }
 
   var steps = List<Step>(), passes = Passes { after: stretch.after }, at = stretch.from
   while at < stretch.to {
@@ -155,6 +185,15 @@ pub fn unfold(song: Song, max_steps: Count) -> Route {
   // The coda is sung if, and only if, the verse ends by leaving for it.
   claim if succeeds {
     result.legs.last() is some(last) and (result.coda is not none) == leaves_at(last, :coda)
+  }
+
+  // After a jump, repeated passages are sung once, in the coda too.
+  claim if succeeds {
+    every leg in result.legs { obeys_jump(song, leg) }
+  }
+
+  claim if succeeds and result.coda is some(coda) {
+    coda.after == result.legs.last()?.after and obeys_jump(song, coda)
   }
 
   var budget = Budget { left: max_steps }
