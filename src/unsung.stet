@@ -8,22 +8,59 @@ pub table Reason   | explanation: Str {
   coda_not_entered | "no jump leads to the coda"
 }
 
+spec fn sings(route: Route, at: Size) -> Bool {
+  (any leg in route.legs { leg.steps.has(:bar(at)) })
+    or (route.coda is some(coda) and coda.steps.has(:bar(at)))
+}
+
 // Returns the positions of those bars, in written order.
 pub fn find(song: Song, route: Route) -> List<Size> {
-  var sung = Set<Size>()
-  for leg in route.legs { add_bars(leg, edit sung) }
-  if route.coda is some(coda) { add_bars(coda, edit sung) }
+  claim every at: Size {
+    result.has(at) == (song.items.get(at) is some(:bar(_)) and not sings(route, at))
+  }
 
+  claim every i in 1..result.size { result[i - 1] < result[i] }
+
+  sung = sung_bars(route)
   var unsung = List<Size>()
   for at, item in song.items {
+    invariant every done: Size {
+      unsung.has(done)
+        == (done < at and song.items.get(done) is some(:bar(_)) and not sung.has(done))
+    }
+
     if item is :bar(_) and not sung.has(at) { unsung.push(at) }
   }
 
   unsung
 }
 
+fn sung_bars(route: Route) -> Set<Size> {
+  claim every at: Size { result.has(at) == sings(route, at) }
+
+  var sung = Set<Size>()
+  for index, leg in route.legs {
+    invariant every at: Size {
+      sung.has(at) == any done in route.legs[..index] { done.steps.has(:bar(at)) }
+    }
+
+    add_bars(leg, edit sung)
+  }
+
+  if route.coda is some(coda) { add_bars(coda, edit sung) }
+  sung
+}
+
 fn add_bars(leg: Leg, edit sung: Set<Size>) {
-  for step in leg.steps {
+  claim every at: Size {
+    sung.has(at) == ((old sung).has(at) or leg.steps.has(:bar(at)))
+  }
+
+  for index, step in leg.steps {
+    invariant every at: Size {
+      sung.has(at) == ((old sung).has(at) or leg.steps[..index].has(:bar(at)))
+    }
+
     if step is :bar(at) { sung.add(at) }
   }
 }
