@@ -56,11 +56,7 @@ fn add_bars(leg: Leg, edit sung: Set<Size>) {
     sung.has(at) == ((old sung).has(at) or leg.steps.has(:bar(at)))
   }
 
-  for index, step in leg.steps {
-    invariant every at: Size {
-      sung.has(at) == ((old sung).has(at) or leg.steps[..index].has(:bar(at)))
-    }
-
+  for step in leg.steps {
     if step is :bar(at) { sung.add(at) }
   }
 }
