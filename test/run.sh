@@ -23,6 +23,10 @@ printf 'verse 1  A\nverse 1  B\n' > expected
 expect_exit 0 "$PROGRAM" in
 diff expected out
 
+printf 'A (coda) Z\n' > unsung
+expect_exit 1 "$PROGRAM" unsung
+expect_text err 'unsung:1:10: bar Z is never sung'
+
 expect_exit 2 "$PROGRAM" missing
 expect_text err 'no such file or folder'
 
