@@ -3,7 +3,8 @@
 ## Open questions about the spec
 - **Is a repeat taken if singers first meet it after a jump, as in a coda?** Many musicians would
   take it. The spec says that after a jump back repeated passages are sung just once unless the song
-  asks otherwise, and makes no exception, so here it is sung once. The song can ask for it.
+  asks otherwise, and makes no exception, so here it is sung once. `(always)` on the repeat, or
+  `with repeats` on the jump, asks for it.
 
 ## Rules that must always hold
 1. Bars come out in the order that a choir would sing them, each with its verse and that verse's
@@ -14,3 +15,20 @@
 4. Every bar that is never sung is reported with its place in the source, and no sung bar is.
 5. The command always finishes. A song that would go on forever is refused before any bar is
    printed.
+
+## Other rules that a user would notice
+- Only a song's first mistake is reported, as `FILE:LINE:COLUMN: error: …`. Columns count characters.
+- A song is UTF-8, and needs at least one bar.
+- A bar can't be named `x` and a number, or `DC`, `DS`, `segno`, `coda`, `fine` or `always` with any
+  capitals or dots, so that a misplaced count or direction isn't quietly sung as a bar.
+- Capitals and commas make no difference in a direction, and a space can stand for a dot. `(segno)`
+  is the same as `(segno 1)`.
+- Words stay on one line, and can't hold tabs, other control characters or text-direction marks.
+- A bar has the same words on every pass within a verse. A bar in the coda has one set of words.
+- A song has at most one coda. `(to coda)` and `(fine)` come before it, and may be written more than
+  once: singers leave at the first that they're allowed to.
+- `(to coda)` without a `(coda)` is refused, and so is `(fine)` without an `al fine` jump. A coda that
+  no jump leads to isn't refused, and its bars are reported as never sung.
+- An ending for a pass beyond its repeat's count is allowed, and its bars are reported as never sung.
+- A jump to a sign inside a repeat begins on the repeat's first pass if the repeat is to be taken.
+- With several jumps, the latest one decides whether repeats are taken and which exit is open.

@@ -205,3 +205,15 @@ test "any jumble of notation is sung or refused, and never crashes" (picks: List
     if outcome.exit_code == 2 { expect outcome.stdout == "" }
   })
 }
+
+const ferry: [u8] = embed "../examples/ferry.song"
+
+test "the README's example" with scenarios {
+  with_tool(() => {
+    write_file("ferry.song", ferry)
+    outcome = run_command("ferry.song")
+    expect outcome.exit_code == 0 and outcome.stderr == ""
+    expect outcome.stdout.lines().map(line => line.words().get(2) else "").join(" ")
+      == "Intro A B A C Refrain A C Intro A B A C Refrain A C Amen"
+  })
+}
