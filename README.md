@@ -93,19 +93,20 @@ read (no bars are printed then), and 3 if the output couldn't be written.
 
 ## What's proved, and what's tested
 
-These are proved of the route that's worked out for any song that has been read:
+These are proved of the route that's worked out for any song that is accepted:
 
 - No bar of the coda is sung, and no exit is taken, until after a jump that asks for that exit. The
   coda is entered exactly when the verse ends by leaving for it.
 - After a jump that doesn't say `with repeats`, and until the next jump, singers never go back for a
   repeat, and take no ending but that of its last pass, unless the repeat says `(always)`. If no
-  repeat says so, no bar is sung twice in that time.
+  repeat says so, no bar is sung twice in that stretch, or twice within a coda that follows it.
 - The bars found to be unsung are exactly those that aren't on the route, each once, in written order.
 - Working out the route always comes to an end. The proof relies on the limit on steps.
 
 That every jump comes before the coda is checked on each run.
 
-The rest is only tested: reading the notation, that the route has the right bars in the right order
-(including that the other endings' bars are skipped), spotting an endless jump, the verses and words,
-the place and reason given for an unsung bar, and the printing. Besides examples, the tests compare
-the whole command with a separate model on over 1,500 made-up songs, and run it on a million bars.
+The rest is only tested: reading the notation, which songs are accepted or refused as endless, that
+the route has the right bars in the right order (including that the other endings' bars are skipped),
+the verses and words, the place and reason given for an unsung bar, and the printing. Besides
+examples, the tests compare the whole command with a separate model on over 1,500 made-up songs, and
+run it on the largest song that the default limit allows.
