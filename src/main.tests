@@ -126,18 +126,20 @@ test "a reader that goes away ends the tool with 141" with scenarios {
 // Runs a made-up song, compares the outcome with the model's, and returns the exit code.
 fn compare_with_model(seed: u64) -> Int {
   sample = model.compose(seed)
-  lines = sample.source_lines()
-  outcome = run_command("", input: lines.join("\n"))
+  tokens = sample.tokens(seed)
+  page = model.lay_out(tokens, seed)
+  outcome = run_command("", input: page.source)
   sung = sample.sing() else {
     expect outcome.exit_code == 2 and outcome.stdout == ""
     expect outcome.stderr.contains("error: endless loop")
     return 2
   }
 
+  names = sample.bar_names()
   var unsung = List<Text>()
-  for index, line in lines {
-    if line.starts_with("B") and not sung.any(((_, name)) => name == line) {
-      unsung.push("<stdin>:{index + 1}:1: bar {line} is never sung")
+  for index, token in tokens {
+    if names.has(token) and not sung.any(((_, name)) => name == token) {
+      unsung.push("<stdin>:{page.places[index]}: bar {token} is never sung")
     }
   }
 
@@ -196,7 +198,7 @@ const pieces: List<Text> = [
 test "any jumble of notation is sung or refused, and never crashes" (picks: List<u8>, seed: u8)
     with scenarios {
   // The jumble replaces one token of a valid song, so that it gets past the first checks.
-  var lines = model.compose(seed).source_lines()
+  var lines = model.compose(seed).tokens(seed)
   lines[Int(seed) % lines.size] = picks.map(pick => pieces[Int(pick) % pieces.size]).join(" ")
   with_tool(() => {
     outcome = run_command("--max-steps 5000", input: lines.join("\n"))

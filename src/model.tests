@@ -68,54 +68,137 @@ pub fn Sample.sing(self) -> List<(Int, Text)>? {
   sung
 }
 
-// Each line has one token, and only the names of bars begin with B.
-pub fn Sample.source_lines(self) -> List<Text> {
-  var lines: List<Text> = ["(verses {@verses})"]
-  write(@music, edit lines)
-  lines.push("(coda)")
-  write(@coda, edit lines)
-  lines
+// The song's tokens, in one of the ways to spell them, which the seed picks.
+pub fn Sample.tokens(self, seed: u64) -> List<Text> {
+  var copyist = Copyist { rng: random.new(seed) }
+  if @verses > 1 or copyist.flips() { copyist.direction("verses {@verses}") }
+  copyist.write(@music)
+  if not @coda.is_empty() or copyist.needs_coda or copyist.flips() { copyist.direction("coda") }
+  copyist.write(@coda)
+  copyist.tokens
 }
 
-fn write(pieces: [Piece], edit lines: List<Text>) {
+// In written order.
+pub fn Sample.bar_names(self) -> List<Text> { names_in(@music) + names_in(@coda) }
+
+fn names_in(pieces: [Piece]) -> List<Text> {
+  var names = List<Text>()
   for piece in pieces {
     match piece {
-      :mark(mark) => lines.push(mark.written())
+      :mark(mark) => if mark is :bar(name) { names.push(name) }
       :repeat(repeat) => {
-        lines.push("|:")
-        write(repeat.shared, edit lines)
-        for ending in repeat.endings {
-          lines.push("[{ending.passes.map(pass => "{pass}").join(", ")}.")
-          write(ending.pieces, edit lines)
-          lines.push("]")
-        }
-
-        lines.push(":|x{repeat.passes}")
-        if repeat.is_always { lines.push("(always)") }
+        names += names_in(repeat.shared)
+        for ending in repeat.endings { names += names_in(ending.pieces) }
       }
     }
   }
+
+  names
 }
 
-fn Mark.written(self) -> Text {
-  match self {
-    :bar(name) => name
-    :segno(number) => "(segno {number})"
-    :exit(kind) => if kind == "coda" { "(to coda)" } else { "(fine)" }
-    :jump(jump) => {
-      target = jump.segno.map(number => "D.S. {number}") else "D.C."
-      until = jump.until.map(kind => " al {kind}") else ""
-      "({target}{until}{if jump.with_repeats { " with repeats" } else { "" }})"
+type Copyist { rng: Rng, tokens: List<Text> = [], needs_coda: Bool = false }
+
+fn Copyist.flips(edit self) -> Bool { @rng.below(2) == 0 }
+
+fn Copyist.direction(edit self, words: Str) {
+  @tokens.push(match @rng.below(4) {
+    0 => "({words.upper_ascii()})"
+    1 => "( {words.replace(".", " ").replace(" with", ", with")} )"
+    else => "({words})"
+  })
+}
+
+fn Copyist.write(edit self, pieces: [Piece]) {
+  for piece in pieces {
+    match piece {
+      :mark(mark) => @write_mark(mark)
+      :repeat(repeat) => @write_repeat(repeat)
     }
   }
 }
+
+fn Copyist.write_mark(edit self, mark: Mark) {
+  match mark {
+    :bar(name) => @tokens.push(name)
+    :segno(number) => @direction("segno{@segno_number(number)}")
+    :exit(kind) => {
+      if kind == "coda" { @needs_coda = true }
+      @direction(if kind == "coda" { "to coda" } else { "fine" })
+    }
+    :jump(jump) => {
+      target = if jump.segno is some(number) { "D.S.{@segno_number(number)}" } else { "D.C." }
+      until = jump.until.map(kind => " al {kind}") else ""
+      @direction("{target}{until}{if jump.with_repeats { " with repeats" } else { "" }}")
+    }
+  }
+}
+
+fn Copyist.segno_number(edit self, number: Int) -> Text {
+  if number == 1 and @flips() { "" } else { " {number}" }
+}
+
+fn Copyist.write_repeat(edit self, repeat: Repeat) {
+  @tokens.push("|:")
+  @write(repeat.shared)
+  for ending in repeat.endings {
+    @tokens.push("[{@pass_list(ending.passes)}.")
+    @write(ending.pieces)
+    @tokens.push("]")
+  }
+
+  @tokens.push(":|")
+
+  // With no count, a repeat has two passes, or as many as its highest ending.
+  implied = repeat.endings.flat_map(ending => ending.passes).max() else 2
+  if repeat.passes != implied or implied == 1 or @flips() { @tokens.push("x{repeat.passes}") }
+  if repeat.is_always { @direction("always") }
+}
+
+// Passes that follow each other may become a range, and the list may be written backward.
+fn Copyist.pass_list(edit self, passes: [Int]) -> Text {
+  var parts = List<Text>(), first = passes[0]
+  for index, pass in passes {
+    next = passes.get(index + 1)
+    if next == pass + 1 and @rng.below(4) > 0 { continue }
+    parts.push(if first == pass { "{pass}" } else { "{first}-{pass}" })
+    first = next else break
+  }
+
+  if @flips() { parts.reverse() }
+  parts.join(if @flips() { ", " } else { "," })
+}
+
+// A song's source, and where each token begins in it, as "line:column".
+pub data Page { source: Text, places: List<Text> }
+
+const gaps: List<Text> = [" ", " ", "   ", "\t", " | ", "\u{a0}", "\n", "\r\n  ", " # (é |:\n\n"]
+
+pub fn lay_out(tokens: [Text], seed: u64) -> Page {
+  var rng = random.new(seed), source = "", places = List<Text>(), line = 1, column = 1
+  for token in tokens {
+    can_touch = token.bytes[0] is '|' | ':' | '[' | ']' | '(' | '"' or source.ends_with(":|")
+    gap = if can_touch and rng.below(3) == 0 { "" } else { gaps[rng.below(gaps.size)][..] }
+    for c in gap.chars {
+      if c == '\n' { line += 1 }
+      column = if c == '\n' { 1 } else { column + 1 }
+    }
+
+    places.push("{line}:{column}")
+    column += token.char_count()
+    source.add("{gap}{token}")
+  }
+
+  Page { source, places }
+}
+
+const name_starts: List<Text> = ["B", "B", "", "Été-", "F#", "歌", "x'"]
 
 // Makes up songs that the notation allows.
 type Composer { rng: Rng, bars: Int = 0, segnos: Int = 0, exits: List<Text> }
 
 fn Composer.bar(edit self) -> Piece {
   @bars += 1
-  :mark(:bar("B{@bars}"))
+  :mark(:bar("{name_starts[@rng.below(name_starts.size)]}{@bars}"))
 }
 
 fn Composer.passage(edit self, depth: Int, is_in_ending: Bool) -> List<Piece> {
@@ -140,7 +223,7 @@ fn Composer.passage(edit self, depth: Int, is_in_ending: Bool) -> List<Piece> {
 
 // The endings share out the passes in any order, and sometimes one pass that never comes.
 fn Composer.repeat(edit self, depth: Int, is_in_ending: Bool) -> Repeat {
-  passes = 1 + @rng.below(3)
+  passes = 1 + @rng.below(if depth == 0 { 5 } else { 3 })
   shared = @passage(depth, is_in_ending)
   var endings = List<Ending>()
   if @rng.below(3) > 0 {
