@@ -123,31 +123,31 @@ test "a reader that goes away ends the tool with 141" with scenarios {
   })
 }
 
-// Runs a made-up song, compares the outcome with the model's, and returns the exit code.
-fn compare_with_model(seed: u64) -> Int {
+// Runs a made-up song, compares the outcome with the model's, and returns it.
+fn compare_with_model(seed: u64) -> CommandResult {
   sample = model.compose(seed)
   tokens = sample.tokens(seed)
   page = model.lay_out(tokens, seed)
   outcome = run_command("", input: page.source)
-  sung = sample.sing() else {
+  stdout = sample.listing() else {
     expect outcome.exit_code == 2 and outcome.stdout == ""
     expect outcome.stderr.contains("error: endless loop")
-    return 2
+    return outcome
   }
 
-  names = sample.bar_names()
-  var unsung = List<Text>()
-  for index, token in tokens {
-    if names.has(token) and not sung.any(((_, name)) => name == token) {
-      unsung.push("<stdin>:{page.places[index]}: bar {token} is never sung")
-    }
+  var stderr = ""
+  for (name, reason) in sample.unsung() {
+    place = page.places[tokens.find(name) else panic("every bar is written")]
+    stderr.add("<stdin>:{place}: bar {name} is never sung: {reason}\n")
   }
 
-  exit_code = if unsung.is_empty() { 0 } else { 1 }
-  expect outcome.stdout == sung.map(((verse, name)) => "verse {verse}  {name}\n").join("")
-  expect outcome.stderr.lines().map(line => copy line.cut_last(':').0) == unsung
-  expect outcome.exit_code == exit_code
-  exit_code
+  expect outcome == CommandResult { exit_code: if stderr == "" { 0 } else { 1 }, stdout, stderr }
+
+  // Cues only add lines.
+  cued = run_command("--cues", input: page.source)
+  bar_lines = cued.stdout.lines().filter(line => not line.contains("  > "))
+  expect CommandResult { ..cued, stdout: "{bar_lines.join("\n")}\n" } == outcome
+  outcome
 }
 
 test "any song is sung as the model sings it" (seed: u64) with scenarios {
@@ -157,9 +157,15 @@ test "any song is sung as the model sings it" (seed: u64) with scenarios {
 test "a fixed set of songs matches the model, and has plenty of each outcome" with scenarios {
   set_time_limit(120s)
   with_tool(() => {
-    var counts = [0; 3]
-    for seed in 0..1500 { counts[compare_with_model(u64(seed))] += 1 }
-    expect counts.all(count => count >= 150)
+    var outcomes = List<CommandResult>()
+    for seed in 0..1500 { outcomes.push(compare_with_model(u64(seed))) }
+    for code in 0..3 {
+      expect outcomes.count(outcome => outcome.exit_code == code) >= 150
+    }
+
+    for reason in unsung.Reason.all {
+      expect outcomes.count(outcome => outcome.stderr.contains(reason.explanation)) >= 50
+    }
   })
 }
 

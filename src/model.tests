@@ -2,9 +2,11 @@
 // as a tree, writes the repeats out in full as a copyist would, and reads along the result.
 import random { Rng }
 
-type Mark = bar(Text) | segno(Int) | exit(Text) | jump(Jump)
+// Only the written-out music has `skipped`, for a bar in an ending that belongs to another pass.
+type Mark = bar(Bar) | skipped(Bar) | segno(Int) | exit(Text) | jump(Jump)
 type Piece = mark(Mark) | repeat(Repeat)
 
+pub data Bar { name: Text, words: List<Text> }
 data Jump { id: Int, segno: Int?, until: Text?, with_repeats: Bool }
 data Ending { passes: List<Int>, pieces: List<Piece> }
 data Repeat { shared: List<Piece>, endings: List<Ending>, passes: Int, is_always: Bool }
@@ -23,6 +25,9 @@ fn written_out(pieces: [Piece], has_repeats: Bool, is_last_pass: Bool = true) ->
           endings = repeat.endings.filter(ending => ending.passes.has(pass))
           passage = repeat.shared + endings.flat_map(ending => ending.pieces)
           marks += written_out(passage, has_repeats, is_last_pass and pass == repeat.passes)
+          for other in repeat.endings.filter(ending => not ending.passes.has(pass)) {
+            for bar in bars_in(other.pieces) { marks.push(:skipped(bar)) }
+          }
         }
       }
     }
@@ -31,17 +36,32 @@ fn written_out(pieces: [Piece], has_repeats: Bool, is_last_pass: Bool = true) ->
   marks
 }
 
-// Returns the names of a verse's bars, or none if it never ends.
-fn Sample.sing_verse(self, is_last_verse: Bool) -> List<Text>? {
-  var sung = List<Text>(), taken = List<Jump>(), marks = written_out(@music, true), at = 0
+fn bars_in(pieces: [Piece]) -> List<Bar> {
+  var bars = List<Bar>()
+  for piece in pieces {
+    match piece {
+      :mark(mark) => if mark is :bar(bar) { bars.push(bar) }
+      :repeat(repeat) => {
+        bars += bars_in(repeat.shared)
+        for ending in repeat.endings { bars += bars_in(ending.pieces) }
+      }
+    }
+  }
+
+  bars
+}
+
+// Returns the marks that a verse goes past, or none if it never ends.
+fn Sample.sing_verse(self, is_last_verse: Bool) -> List<Mark>? {
+  var passed = List<Mark>(), taken = List<Jump>(), marks = written_out(@music, true), at = 0
   while at < marks.size {
     mark = copy marks[at]
     at += 1
+    passed.push(mark)
     match mark {
-      :bar(name) => sung.push(name)
-      :segno(_) => {}
+      :bar(_) | :skipped(_) | :segno(_) => {}
       :exit(kind) => if taken.last() is some(jump) and jump.until == kind {
-        if kind != "coda" or not is_last_verse { return sung }
+        if kind != "coda" or not is_last_verse { return passed }
         marks = written_out(@coda, jump.with_repeats)
         at = 0
       }
@@ -55,17 +75,50 @@ fn Sample.sing_verse(self, is_last_verse: Bool) -> List<Text>? {
     }
   }
 
-  sung
+  passed
 }
 
-// Returns each bar as (verse, name), or none if the song never ends.
-pub fn Sample.sing(self) -> List<(Int, Text)>? {
-  var sung = List<(Int, Text)>()
+// Returns what the command should print, or none if the song never ends.
+pub fn Sample.listing(self) -> Text? {
+  name_width = (bars_in(@music) + bars_in(@coda)).map(bar => width(bar.name)).max() else 0
+  var listing = ""
   for verse in 1..=@verses {
-    for name in try @sing_verse(verse == @verses) { sung.push((verse, name)) }
+    for mark in try @sing_verse(verse == @verses) {
+      :bar(bar) = mark else continue
+      words = bar.words.get(if bar.words.size == 1 { 0 } else { verse - 1 }) else ""
+      listing.add("verse {verse}{if verse < 10 and @verses >= 10 { " " } else { "" }}  {bar.name}")
+      if words != "" {
+        listing.add("{" ".repeat(name_width - width(bar.name))}  {words}")
+      }
+
+      listing.add("\n")
+    }
   }
 
-  sung
+  listing
+}
+
+// The only wide character in a made-up name is this one.
+fn width(name: Str) -> Int { name.char_count() + name.count("歌") }
+
+// Returns the name of each bar that's never sung, and the reason. The last verse sings all that the
+// others do.
+pub fn Sample.unsung(self) -> List<(Text, Text)> {
+  passed = @sing_verse(true) else panic("the song ends")
+  var unsung = List<(Text, Text)>()
+  for (pieces, if_not_reached) in [
+    (@music, "every verse has ended before it"),
+    (@coda, "no jump leads to the coda"),
+  ] {
+    for bar in bars_in(pieces) {
+      if passed.has(:bar(bar)) { continue }
+      is_skipped = passed.has(:skipped(bar))
+      reason = if is_skipped { "it is in an ending that is never taken" } else { if_not_reached }
+      unsung.push((bar.name, reason))
+    }
+  }
+
+  unsung
 }
 
 // The song's tokens, in one of the ways to spell them, which the seed picks.
@@ -76,24 +129,6 @@ pub fn Sample.tokens(self, seed: u64) -> List<Text> {
   if not @coda.is_empty() or copyist.needs_coda or copyist.flips() { copyist.direction("coda") }
   copyist.write(@coda)
   copyist.tokens
-}
-
-// In written order.
-pub fn Sample.bar_names(self) -> List<Text> { names_in(@music) + names_in(@coda) }
-
-fn names_in(pieces: [Piece]) -> List<Text> {
-  var names = List<Text>()
-  for piece in pieces {
-    match piece {
-      :mark(mark) => if mark is :bar(name) { names.push(name) }
-      :repeat(repeat) => {
-        names += names_in(repeat.shared)
-        for ending in repeat.endings { names += names_in(ending.pieces) }
-      }
-    }
-  }
-
-  names
 }
 
 type Copyist { rng: Rng, tokens: List<Text> = [], needs_coda: Bool = false }
@@ -119,7 +154,13 @@ fn Copyist.write(edit self, pieces: [Piece]) {
 
 fn Copyist.write_mark(edit self, mark: Mark) {
   match mark {
-    :bar(name) => @tokens.push(name)
+    :bar(bar) => {
+      @tokens.push(bar.name)
+      for words in bar.words {
+        @tokens.push("\"{words.replace(`\`, `\\`).replace(`"`, `\"`)}\"")
+      }
+    }
+    :skipped(_) => panic("no song is composed with one")
     :segno(number) => @direction("segno{@segno_number(number)}")
     :exit(kind) => {
       if kind == "coda" { @needs_coda = true }
@@ -193,12 +234,23 @@ pub fn lay_out(tokens: [Text], seed: u64) -> Page {
 
 const name_starts: List<Text> = ["B", "B", "", "Été-", "F#", "歌", "x'"]
 
-// Makes up songs that the notation allows.
-type Composer { rng: Rng, bars: Int = 0, segnos: Int = 0, exits: List<Text> }
+const lyrics: List<Text> = ["la", "où es-tu", `"oh" \`, "# (fine) :| ]"]
 
+// Makes up songs that the notation allows. `verses` is how many sing the part that's being made up.
+type Composer { rng: Rng, verses: Int = 1, bars: Int = 0, segnos: Int = 0, exits: List<Text> }
+
+// No two texts are the same, unless they're empty, so words can't stray unnoticed.
 fn Composer.bar(edit self) -> Piece {
   @bars += 1
-  :mark(:bar("{name_starts[@rng.below(name_starts.size)]}{@bars}"))
+  name = "{name_starts[@rng.below(name_starts.size)]}{@bars}"
+  texts = [0, 1, @verses][@rng.below(3)]
+  var words = List<Text>()
+  for verse in 1..=texts {
+    lyric = lyrics.get(@rng.below(lyrics.size + 1))
+    words.push(lyric.map(text => "{text} {@bars}/{verse}") else "")
+  }
+
+  :mark(:bar(Bar { name, words }))
 }
 
 fn Composer.passage(edit self, depth: Int, is_in_ending: Bool) -> List<Piece> {
@@ -246,6 +298,8 @@ fn Composer.jump(edit self, id: Int, take until: Text?) -> Piece {
 
 pub fn compose(seed: u64) -> Sample {
   var composer = Composer { rng: random.new(seed), exits: ["coda"] }
+  verses = if composer.rng.below(20) == 0 { 10 } else { 1 + composer.rng.below(3) }
+  composer.verses = verses
   has_fine = composer.rng.below(3) == 0
   if has_fine { composer.exits.push("fine") }
 
@@ -261,6 +315,7 @@ pub fn compose(seed: u64) -> Sample {
   if has_fine { music.push(composer.jump(jumps, "fine")) }
 
   composer.exits.clear()
+  composer.verses = 1
   coda = composer.passage(2, false)
-  Sample { verses: 1 + composer.rng.below(3), music, coda }
+  Sample { verses, music, coda }
 }
