@@ -1,4 +1,6 @@
 // Turns a song's source into a Song, or fails with its first Mistake.
+part proofs/parser
+
 import ./song { Bar, Count, Ending, Exit, Item, Jump, PassRange, Place, Repeat, Song, mistake }
 import ./tokens { JumpWords, Symbol, Token }
 
@@ -28,6 +30,15 @@ type Parser {
   bar_places: Map<Text, Place> = Map(),
   previous: Symbol? = none,
 }
+  // These are what a Song claims, for one that isn't finished yet.
+  claim lists_open_repeats(@open_repeats, @repeats)
+  claim drafts_match(@items, @repeats)
+  claim drafts_nest(@items, @repeats)
+  claim open_endings_nest(@items, @repeats)
+  claim song.endings_nest(@items)
+  claim every _, at in @segnos { stays_outside_endings(@items, @repeats, at) }
+  claim every jump in @jumps { stays_outside_endings(@items, @repeats, jump.target) }
+  claim if @coda_at is some(at) { stays_outside_endings(@items, @repeats, at) }
 
 pub fn parse(source: Str) -> Song {
   var parser = Parser {}
@@ -99,8 +110,9 @@ fn Parser.open_repeat(edit self, place: Place) {
 }
 
 fn Parser.close_repeat(edit self, place: Place) {
-  repeat = @open_repeats.pop() else fail mistake(place, "this :| has no |: before it")
+  repeat = @open_repeats.last() else fail mistake(place, "this :| has no |: before it")
   @repeats[repeat].expect_no_open_ending()
+  _ = @open_repeats.pop()
   @repeats[repeat].end = @items.size
   @items.push(:repeat_end(repeat))
 }
@@ -270,5 +282,5 @@ fn Parser.finish(take self) -> Song {
 
   repeats = @repeats.map(draft => draft.finish())
   coda_at = @coda_at else @items.size
-  Song { verses, items: @items, repeats, jumps: @jumps, coda_at }
+  Song(verses, @items, repeats, @jumps, coda_at)
 }

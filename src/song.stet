@@ -48,13 +48,82 @@ pub type Item = bar(Bar) | ending(Ending) | exit(Exit) | repeat_end(repeat: Size
 pub data Jump { place: Place, at: Size, target: Size, until: Exit?, with_repeats: Bool }
 
 // A position is an index into `items`. The coda is the items from `coda_at` on, which may be none.
-pub data Song {
-  verses: Count,
-  items: List<Item>,
-  repeats: List<Repeat>,
-  jumps: List<Jump>,
-  coda_at: Size,
+pub type Song {
+  pub readonly verses: Count,
+  pub readonly items: List<Item>,
+  pub readonly repeats: List<Repeat>,
+  pub readonly jumps: List<Jump>,
+  pub readonly coda_at: Size,
 } where coda_at <= items.size, every jump in jumps { jump.at <= coda_at }
+  claim signs_match(@items, @repeats)
+  claim is_nested(@items, @repeats)
+  claim every jump in @jumps { is_outside_endings(@items, jump.target) }
+  claim is_outside_endings(@items, @coda_at)
+
+pub fn Song.new(
+  verses: Count,
+  take items: List<Item>,
+  take repeats: List<Repeat>,
+  take jumps: List<Jump>,
+  coda_at: Size,
+) -> Song {
+  proved require signs_match(items, repeats)
+  proved require is_nested(items, repeats)
+  proved require every jump in jumps { is_outside_endings(items, jump.target) }
+  proved require is_outside_endings(items, coda_at)
+
+  Song { verses, items, repeats, jumps, coda_at }
+}
+
+// There's an ending at position `sign`, and position `at` is inside it.
+pub spec fn is_in_ending(items: [Item], sign: Int, at: Int) -> Bool {
+  0 <= sign < items.size and items[sign] is :ending(ending) and sign < at <= sign + ending.size
+}
+
+pub spec fn is_outside_endings(items: [Item], at: Int) -> Bool {
+  every sign in 0..items.size { not is_in_ending(items, sign, at) }
+}
+
+// Each repeat has one closing sign, and each ending lies within its own repeat.
+pub spec fn signs_match(items: [Item], repeats: [Repeat]) -> Bool {
+  (every index, repeat in repeats {
+    repeat.start <= repeat.end < items.size and items[repeat.end] == :repeat_end(index)
+  })
+    and every at, item in items {
+      match item {
+        :repeat_end(index) => index < repeats.size and repeats[index].end == at
+        :ending(ending) => ending.repeat < repeats.size
+          and repeats[ending.repeat].start <= at
+          and at + ending.size < repeats[ending.repeat].end
+        else => true
+      }
+    }
+}
+
+// No repeat or ending is partly inside another.
+pub spec fn is_nested(items: [Item], repeats: [Repeat]) -> Bool {
+  (every outer in repeats {
+    every inner in repeats {
+      if outer.start <= inner.end < outer.end { outer.start <= inner.start }
+    }
+  })
+    and (every sign in 0..items.size {
+      every repeat in repeats {
+        is_in_ending(items, sign, repeat.start) == is_in_ending(items, sign, repeat.end)
+      }
+    })
+    and endings_nest(items)
+}
+
+pub spec fn endings_nest(items: [Item]) -> Bool {
+  every sign in 0..items.size {
+    every at, item in items {
+      if item is :ending(inner) and is_in_ending(items, sign, at) {
+        is_in_ending(items, sign, at + inner.size)
+      }
+    }
+  }
+}
 
 pub fn Song.bar_at(self, at: Size) -> read Bar {
   :bar(bar) = @items[at] else panic("only a bar's position is looked up")
