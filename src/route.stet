@@ -1,4 +1,5 @@
 // Works out the route that singers take through a song.
+import ./rules
 import ./song { Count, Exit, Jump, Repeat, Song, mistake }
 
 pub type Step =
@@ -93,7 +94,18 @@ fn Passes.allow_exit(self, song: Song, exit: Exit, at: Size) -> Bool {
   true
 }
 
+// `returns` has just the repeats that singers are in, and has them on the right pass.
+spec fn Passes.are_right(self, song: Song, steps: [Step], at: Int) -> Bool {
+  every index, repeat in song.repeats {
+    (if @returns.has(index) { repeat.start <= at <= repeat.end })
+      and if at <= repeat.end {
+        (@returns.get(index) else 0) + 1 == rules.pass_begun(song, steps, index)
+      }
+  }
+}
+
 fn sing(song: Song, stretch: Stretch, edit budget: Budget) -> Leg {
+  claim if succeeds { rules.is_leg(song, result, stretch.from, stretch.to) }
   claim if succeeds {
     result.after == stretch.after and stays_before(result, stretch.to)
   }
@@ -104,6 +116,12 @@ fn sing(song: Song, stretch: Stretch, edit budget: Budget) -> Leg {
   while at < stretch.to {
     // Going back is a step, and everything else moves forward.
     decreases (max(budget.left, 0), stretch.to - at)
+    invariant passes.after == stretch.after and passes.are_right(song, steps, at)
+    invariant rules.next_step(song, stretch.after, steps, stretch.from, stretch.to)
+      == rules.read_on(song, stretch.after, steps, at, stretch.to)
+    invariant every done in 0..steps.size {
+      steps[done] == rules.next_step(song, stretch.after, steps[..done], stretch.from, stretch.to)
+    }
 
     step = advance(song, edit at, edit passes) else continue
     budget.spend(stretch.times)
@@ -169,6 +187,9 @@ fn sing_coda(song: Song, jump: Jump, edit budget: Budget) -> Leg {
 // verse and taking a jump count as steps too.
 pub fn unfold(song: Song, max_steps: Count) -> Route {
   claim terminates
+
+  // The route is the one that the rules give, step for step.
+  claim if succeeds { rules.is_route(song, result) }
 
   // A verse begins with no jump behind it, and then takes the song's own jumps in order.
   claim if succeeds {

@@ -1,0 +1,111 @@
+// Says which route a song has, for the claims in route.stet. None of this runs, and it calls none
+// of the code that it judges.
+import ./route { Leg, Route, Step }
+import ./song { Count, Ending, Jump, Repeat, Song }
+
+// Singers take the jumps in the order that they're written, up to the first that asks for an exit.
+// They have to reach that exit, and that's the only way into the coda.
+pub spec fn is_route(song: Song, route: Route) -> Bool {
+  if not are_first_legs(song, route.legs) { return false }
+
+  last = route.legs[route.legs.size - 1]
+  exit = last.after?.until else return route.legs.size == song.jumps.size + 1 and route.coda is none
+
+  if last.steps.last() != :leave(exit) { return false }
+  match route.coda {
+    none => exit is :fine
+    some(coda) => exit is :coda
+      and coda.after == last.after
+      and is_leg(song, coda, song.coda_at, song.items.size)
+  }
+}
+
+pub spec fn are_first_legs(song: Song, legs: [Leg]) -> Bool {
+  1 <= legs.size <= song.jumps.size + 1
+    and (every jumps_taken, leg in legs { is_nth_leg(song, leg, jumps_taken) })
+    and every i in 0..legs.size - 2 { song.jumps[i].until is none }
+}
+
+// A leg ends at the next jump, unless its own jump asks for an exit, which has to come before it.
+pub spec fn is_nth_leg(song: Song, leg: Leg, jumps_taken: Int) -> Bool {
+  next_stop = song.jumps.get(jumps_taken)?.at else song.coda_at
+  jump = song.jumps.get(jumps_taken - 1)
+    else return leg.after is none and is_leg(song, leg, 0, next_stop)
+
+  leg.after == jump
+    and is_leg(song, leg, jump.target, if jump.until is none { next_stop } else { jump.at })
+}
+
+// Each step is the one that's due after those before it, and none is due after the last.
+pub spec fn is_leg(song: Song, leg: Leg, from: Size, to: Size) -> Bool {
+  every done in 0..=leg.steps.size {
+    leg.steps.get(done) == next_step(song, leg.after, leg.steps[..done], from, to)
+  }
+}
+
+pub spec fn next_step(song: Song, after: Jump?, steps: [Step], from: Size, to: Size) -> Step? {
+  match steps.last() {
+    none => read_on(song, after, steps, from, to)
+    some(:bar(at) | :take_ending(at, _)) => read_on(song, after, steps, at + 1, to)
+    some(:go_back(index, _)) => read_on(song, after, steps, (try song.repeats.get(index)).start, to)
+    some(:leave(_)) => none
+  }
+}
+
+// The first thing that there is to do from position `at` on, for singers who have taken `steps`.
+pub spec fn read_on(song: Song, after: Jump?, steps: [Step], at: Int, to: Size) -> Step? {
+  decreases to - at
+
+  if not 0 <= at < min(to, song.items.size) { return none }
+  match song.items[at] {
+    :bar(_) => return :bar(at)
+    :ending(ending) => {
+      pass = current_pass(song, after, steps, ending.repeat)
+      if names_pass(ending, pass) { return :take_ending(at, pass) }
+      return read_on(song, after, steps, at + 1 + ending.size, to)
+    }
+    :exit(exit) => if after?.until == exit and is_last_time(song, after, steps, at) {
+      return :leave(exit)
+    }
+    :repeat_end(index) => {
+      pass = current_pass(song, after, steps, index)
+      if pass < song.repeats[index].passes { return :go_back(index, pass + 1) }
+    }
+  }
+
+  read_on(song, after, steps, at + 1, to)
+}
+
+pub spec fn names_pass(ending: Ending, pass: Int) -> Bool {
+  any range in ending.passes { range.first <= pass <= range.last }
+}
+
+// Every repeat around this position is on its last pass.
+pub spec fn is_last_time(song: Song, after: Jump?, steps: [Step], at: Int) -> Bool {
+  every index, repeat in song.repeats {
+    if repeat.start <= at < repeat.end { current_pass(song, after, steps, index) >= repeat.passes }
+  }
+}
+
+pub spec fn is_taken(repeat: Repeat, after: Jump?) -> Bool {
+  repeat.is_always or if after is some(jump) { jump.with_repeats }
+}
+
+pub spec fn current_pass(song: Song, after: Jump?, steps: [Step], index: Size) -> Count {
+  repeat = song.repeats.get(index) else return 1
+  if is_taken(repeat, after) { pass_begun(song, steps, index) } else { repeat.passes }
+}
+
+// The pass that singers last went back for. A repeat starts afresh when one that closes later
+// sends them back.
+pub spec fn pass_begun(song: Song, steps: [Step], index: Size) -> Count {
+  step = steps.last() else return 1
+  if step is :go_back(other, pass) {
+    if other == index { return pass }
+    if closing_sign(song, other) > closing_sign(song, index) { return 1 }
+  }
+
+  pass_begun(song, steps[..steps.size - 1], index)
+}
+
+spec fn closing_sign(song: Song, index: Size) -> Int { song.repeats.get(index)?.end else 0 }
