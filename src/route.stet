@@ -1,6 +1,7 @@
 // Works out the route that singers take through a song.
+import ./harms
 import ./rules
-import ./song { Count, Exit, Jump, Repeat, Song, mistake }
+import ./song { Count, Exit, Jump, Repeat, Song, is_outside_endings, mistake }
 
 pub type Step =
   | bar(at: Size)
@@ -13,47 +14,6 @@ pub data Leg { after: Jump?, steps: List<Step> }
 
 // Every verse takes the same legs, and only the last goes on to the coda.
 pub data Route { legs: List<Leg>, coda: Leg? }
-
-// Singers stay before position `limit`, and only leave at the exit that their jump asks for.
-spec fn stays_before(leg: Leg, limit: Int) -> Bool {
-  every step in leg.steps {
-    match step {
-      :bar(at) => at < limit
-      :leave(exit) => leg.after is some(jump) and jump.until == exit
-      else => true
-    }
-  }
-}
-
-spec fn leaves_at(leg: Leg, exit: Exit) -> Bool { leg.steps.last() == :leave(exit) }
-
-// Unless the repeat asks otherwise, singers don't go back, and only take the last pass's ending.
-spec fn is_without_repeats(song: Song, step: Step) -> Bool {
-  match step {
-    :go_back(index, _) => song.repeats.get(index) is some(repeat) and repeat.is_always
-    :take_ending(at, _) => song.items.get(at) is some(:ending(ending))
-      and song.repeats.get(ending.repeat) is some(repeat)
-      and (repeat.is_always
-        or any range in ending.passes { range.first <= repeat.passes <= range.last })
-    else => true
-  }
-}
-
-spec fn has_no_bar_twice(steps: [Step]) -> Bool {
-  every j in 0..steps.size {
-    every i in 0..j {
-      if steps[i] is :bar(first) and steps[j] is :bar(second) { first < second }
-    }
-  }
-}
-
-// The rule for what follows a jump, and then the harm that it's there to prevent.
-spec fn obeys_jump(song: Song, leg: Leg) -> Bool {
-  if leg.after is some(jump) and not jump.with_repeats {
-    (every step in leg.steps { is_without_repeats(song, step) })
-      and if every repeat in song.repeats { not repeat.is_always } { has_no_bar_twice(leg.steps) }
-  }
-}
 
 // The song takes more steps than it was allowed.
 pub data TooLong {}
@@ -107,10 +67,13 @@ spec fn Passes.are_right(self, song: Song, steps: [Step], at: Int) -> Bool {
 fn sing(song: Song, stretch: Stretch, edit budget: Budget) -> Leg {
   claim if succeeds { rules.is_leg(song, result, stretch.from, stretch.to) }
   claim if succeeds {
-    result.after == stretch.after and stays_before(result, stretch.to)
+    result.after == stretch.after and harms.stays_before(result, stretch.to)
   }
 
-  claim if succeeds { obeys_jump(song, result) }
+  claim if succeeds { harms.obeys_jump(song, result) }
+  claim if succeeds and is_outside_endings(song.items, stretch.from) {
+    harms.avoids_earlier_endings(song, result)
+  }
 
   var steps = List<Step>(), passes = Passes { after: stretch.after }, at = stretch.from
   while at < stretch.to {
@@ -121,6 +84,12 @@ fn sing(song: Song, stretch: Stretch, edit budget: Budget) -> Leg {
       == rules.read_on(song, stretch.after, steps, at, stretch.to)
     invariant every done in 0..steps.size {
       steps[done] == rules.next_step(song, stretch.after, steps[..done], stretch.from, stretch.to)
+    }
+
+    invariant if is_outside_endings(song.items, stretch.from)
+        and stretch.after is some(jump)
+        and not jump.with_repeats {
+      harms.is_open_after_jump(song, at)
     }
 
     step = advance(song, edit at, edit passes) else continue
@@ -200,21 +169,27 @@ pub fn unfold(song: Song, max_steps: Count) -> Route {
 
   // No bar of the coda is sung among the legs, and no exit is taken before its jump.
   claim if succeeds {
-    every leg in result.legs { stays_before(leg, song.coda_at) }
+    every leg in result.legs { harms.stays_before(leg, song.coda_at) }
   }
 
   // The coda is sung if, and only if, the verse ends by leaving for it.
   claim if succeeds {
-    result.legs.last() is some(last) and (result.coda is not none) == leaves_at(last, :coda)
+    result.legs.last() is some(last) and (result.coda is not none) == harms.leaves_at(last, :coda)
   }
 
   // After a jump, repeated passages are sung once, in the coda too.
   claim if succeeds {
-    every leg in result.legs { obeys_jump(song, leg) }
+    every leg in result.legs { harms.obeys_jump(song, leg) }
   }
 
   claim if succeeds and result.coda is some(coda) {
-    coda.after == result.legs.last()?.after and obeys_jump(song, coda)
+    coda.after == result.legs.last()?.after and harms.obeys_jump(song, coda)
+  }
+
+  // After a jump, no bar of an earlier ending is sung.
+  claim if succeeds {
+    (every leg in result.legs { harms.avoids_earlier_endings(song, leg) })
+      and if result.coda is some(coda) { harms.avoids_earlier_endings(song, coda) }
   }
 
   var budget = Budget { left: max_steps }

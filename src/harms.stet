@@ -1,0 +1,75 @@
+// What must never happen to singers, for the claims in route.stet. It's worded without the walk in
+// rules.stet, so that a mistake there doesn't carry over.
+import ./route { Leg, Step }
+import ./song { Exit, Song, is_in_ending }
+
+// Singers stay before position `limit`, and only leave at the exit that their jump asks for.
+pub spec fn stays_before(leg: Leg, limit: Int) -> Bool {
+  every step in leg.steps {
+    match step {
+      :bar(at) => at < limit
+      :leave(exit) => leg.after is some(jump) and jump.until == exit
+      else => true
+    }
+  }
+}
+
+pub spec fn leaves_at(leg: Leg, exit: Exit) -> Bool { leg.steps.last() == :leave(exit) }
+
+// Unless the repeat asks otherwise, singers don't go back, and only take the last pass's ending.
+spec fn is_without_repeats(song: Song, step: Step) -> Bool {
+  match step {
+    :go_back(index, _) => song.repeats.get(index) is some(repeat) and repeat.is_always
+    :take_ending(at, _) => song.items.get(at) is some(:ending(ending))
+      and song.repeats.get(ending.repeat) is some(repeat)
+      and (repeat.is_always
+        or any range in ending.passes { range.first <= repeat.passes <= range.last })
+    else => true
+  }
+}
+
+spec fn has_no_bar_twice(steps: [Step]) -> Bool {
+  every j in 0..steps.size {
+    every i in 0..j {
+      if steps[i] is :bar(first) and steps[j] is :bar(second) { first < second }
+    }
+  }
+}
+
+// The rule for what follows a jump, and then the harm that it's there to prevent.
+pub spec fn obeys_jump(song: Song, leg: Leg) -> Bool {
+  if leg.after is some(jump) and not jump.with_repeats {
+    (every step in leg.steps { is_without_repeats(song, step) })
+      and if every repeat in song.repeats { not repeat.is_always } { has_no_bar_twice(leg.steps) }
+  }
+}
+
+// Says whether the ending at position `sign` is the one for its repeat's last pass.
+spec fn is_last_ending(song: Song, sign: Int) -> Bool {
+  song.items.get(sign) is some(:ending(ending))
+    and song.repeats.get(ending.repeat) is some(repeat)
+    and any range in ending.passes { range.first <= repeat.passes <= range.last }
+}
+
+spec fn is_always_repeated(song: Song, sign: Int) -> Bool {
+  song.items.get(sign) is some(:ending(ending))
+    and song.repeats.get(ending.repeat) is some(repeat)
+    and repeat.is_always
+}
+
+// The position is in no ending but a last one, or one of a repeat that asks to be taken.
+pub spec fn is_open_after_jump(song: Song, at: Int) -> Bool {
+  every sign in 0..song.items.size {
+    if is_in_ending(song.items, sign, at) {
+      is_last_ending(song, sign) or is_always_repeated(song, sign)
+    }
+  }
+}
+
+pub spec fn avoids_earlier_endings(song: Song, leg: Leg) -> Bool {
+  if leg.after is some(jump) and not jump.with_repeats {
+    every step in leg.steps {
+      if step is :bar(at) { is_open_after_jump(song, at) }
+    }
+  }
+}
