@@ -1,7 +1,10 @@
 // What must never happen to singers, for the claims in route.stet. It's worded without the walk in
 // rules.stet, so that a mistake there doesn't carry over.
-import ./route { Leg, Step }
-import ./song { Exit, Song, is_in_ending }
+part proofs/harms
+
+import ./route { Leg, Route, Step }
+import ./rules
+import ./song { Exit, Jump, Song, is_in_ending, is_outside_endings, is_outside_repeats }
 
 // Singers stay before position `limit`, and only leave at the exit that their jump asks for.
 pub spec fn stays_before(leg: Leg, limit: Int) -> Bool {
@@ -72,4 +75,35 @@ pub spec fn avoids_earlier_endings(song: Song, leg: Leg) -> Bool {
       if step is :bar(at) { is_open_after_jump(song, at) }
     }
   }
+}
+
+// Singers have to come to this bar: it's in no ending, or only in last ones.
+pub spec fn is_due(song: Song, at: Size) -> Bool {
+  song.items.get(at) is some(:bar(_)) and every sign in 0..song.items.size {
+    if is_in_ending(song.items, sign, at) { is_last_ending(song, sign) }
+  }
+}
+
+pub spec fn sings_all_between(song: Song, steps: [Step], from: Size, to: Size) -> Bool {
+  every at in from..to {
+    if is_due(song, at) { steps.has(:bar(at)) }
+  }
+}
+
+// No bar is left out on the way to position `to`, or to the mark at which singers leave.
+pub spec fn skips_no_bar(song: Song, leg: Leg, from: Size, to: Size) -> Bool {
+  some(:leave(exit)) = leg.steps.last() else return sings_all_between(song, leg.steps, from, to)
+  any mark in 0..to {
+    song.items.get(mark) == :exit(exit) and sings_all_between(song, leg.steps, from, mark)
+  }
+}
+
+pub spec fn is_harmless_leg(song: Song, leg: Leg, from: Size, to: Size) -> Bool {
+  avoids_earlier_endings(song, leg) and skips_no_bar(song, leg, from, to)
+}
+
+pub spec fn is_harmless(song: Song, route: Route) -> Bool {
+  (every jumps_taken, leg in route.legs {
+    is_harmless_leg(song, leg, leg.after?.target else 0, rules.stop_of(song, jumps_taken))
+  }) and if route.coda is some(coda) { is_harmless_leg(song, coda, song.coda_at, song.items.size) }
 }

@@ -39,6 +39,10 @@ type Parser {
   claim every _, at in @segnos { stays_outside_endings(@items, @repeats, at) }
   claim every jump in @jumps { stays_outside_endings(@items, @repeats, jump.target) }
   claim if @coda_at is some(at) { stays_outside_endings(@items, @repeats, at) }
+  claim every jump in @jumps {
+    jump.target <= jump.at <= @items.size and stays_outside_repeats(@repeats, jump.at)
+  }
+  claim if @coda_at is some(at) { stays_outside_repeats(@repeats, at) }
 
 pub fn parse(source: Str) -> Song {
   var parser = Parser {}

@@ -1,7 +1,7 @@
 // Works out the route that singers take through a song.
 import ./harms
 import ./rules
-import ./song { Count, Exit, Jump, Repeat, Song, is_outside_endings, mistake }
+import ./song { Count, Exit, Jump, Repeat, Song, mistake }
 
 pub type Step =
   | bar(at: Size)
@@ -71,9 +71,6 @@ fn sing(song: Song, stretch: Stretch, edit budget: Budget) -> Leg {
   }
 
   claim if succeeds { harms.obeys_jump(song, result) }
-  claim if succeeds and is_outside_endings(song.items, stretch.from) {
-    harms.avoids_earlier_endings(song, result)
-  }
 
   var steps = List<Step>(), passes = Passes { after: stretch.after }, at = stretch.from
   while at < stretch.to {
@@ -84,12 +81,6 @@ fn sing(song: Song, stretch: Stretch, edit budget: Budget) -> Leg {
       == rules.read_on(song, stretch.after, steps, at, stretch.to)
     invariant every done in 0..steps.size {
       steps[done] == rules.next_step(song, stretch.after, steps[..done], stretch.from, stretch.to)
-    }
-
-    invariant if is_outside_endings(song.items, stretch.from)
-        and stretch.after is some(jump)
-        and not jump.with_repeats {
-      harms.is_open_after_jump(song, at)
     }
 
     step = advance(song, edit at, edit passes) else continue
@@ -186,11 +177,8 @@ pub fn unfold(song: Song, max_steps: Count) -> Route {
     coda.after == result.legs.last()?.after and harms.obeys_jump(song, coda)
   }
 
-  // After a jump, no bar of an earlier ending is sung.
-  claim if succeeds {
-    (every leg in result.legs { harms.avoids_earlier_endings(song, leg) })
-      and if result.coda is some(coda) { harms.avoids_earlier_endings(song, coda) }
-  }
+  // After a jump, no bar of an earlier ending is sung, and no bar that's due is ever left out.
+  claim if succeeds { harms.is_harmless(song, result) } by { harms.rules_do_no_harm(song, result) }
 
   var budget = Budget { left: max_steps }
   budget.spend(song.verses)

@@ -26,14 +26,15 @@ pub spec fn are_first_legs(song: Song, legs: [Leg]) -> Bool {
     and every i in 0..legs.size - 2 { song.jumps[i].until is none }
 }
 
-// A leg ends at the next jump, unless its own jump asks for an exit, which has to come before it.
 pub spec fn is_nth_leg(song: Song, leg: Leg, jumps_taken: Int) -> Bool {
-  next_stop = song.jumps.get(jumps_taken)?.at else song.coda_at
-  jump = song.jumps.get(jumps_taken - 1)
-    else return leg.after is none and is_leg(song, leg, 0, next_stop)
+  leg.after == song.jumps.get(jumps_taken - 1)
+    and is_leg(song, leg, leg.after?.target else 0, stop_of(song, jumps_taken))
+}
 
-  leg.after == jump
-    and is_leg(song, leg, jump.target, if jump.until is none { next_stop } else { jump.at })
+// A leg ends at the next jump, unless its own jump asks for an exit, which has to come before it.
+pub spec fn stop_of(song: Song, jumps_taken: Int) -> Size {
+  if song.jumps.get(jumps_taken - 1) is some(jump) and jump.until is not none { return jump.at }
+  song.jumps.get(jumps_taken)?.at else song.coda_at
 }
 
 // Each step is the one that's due after those before it, and none is due after the last.
@@ -44,11 +45,16 @@ pub spec fn is_leg(song: Song, leg: Leg, from: Size, to: Size) -> Bool {
 }
 
 pub spec fn next_step(song: Song, after: Jump?, steps: [Step], from: Size, to: Size) -> Step? {
-  match steps.last() {
-    none => read_on(song, after, steps, from, to)
-    some(:bar(at) | :take_ending(at, _)) => read_on(song, after, steps, at + 1, to)
-    some(:go_back(index, _)) => read_on(song, after, steps, (try song.repeats.get(index)).start, to)
-    some(:leave(_)) => none
+  at = if steps.last() is some(step) { try resumes_at(song, step) } else { from }
+  read_on(song, after, steps, at, to)
+}
+
+// Where a step leaves singers. There's nothing more to sing after an exit.
+pub spec fn resumes_at(song: Song, step: Step) -> Int? {
+  match step {
+    :bar(at) | :take_ending(at, _) => at + 1
+    :go_back(index, _) => (try song.repeats.get(index)).start
+    :leave(_) => none
   }
 }
 
@@ -57,12 +63,16 @@ pub spec fn read_on(song: Song, after: Jump?, steps: [Step], at: Int, to: Size) 
   decreases to - at
 
   if not 0 <= at < min(to, song.items.size) { return none }
-  match song.items[at] {
+  step_at(song, after, steps, at) else read_on(song, after, steps, past(song, at), to)
+}
+
+// What singers do when they come to position `at`, if anything.
+pub spec fn step_at(song: Song, after: Jump?, steps: [Step], at: Size) -> Step? {
+  match try song.items.get(at) {
     :bar(_) => return :bar(at)
     :ending(ending) => {
       pass = current_pass(song, after, steps, ending.repeat)
       if names_pass(ending, pass) { return :take_ending(at, pass) }
-      return read_on(song, after, steps, at + 1 + ending.size, to)
     }
     :exit(exit) => if after?.until == exit and is_last_time(song, after, steps, at) {
       return :leave(exit)
@@ -73,7 +83,12 @@ pub spec fn read_on(song: Song, after: Jump?, steps: [Step], at: Int, to: Size) 
     }
   }
 
-  read_on(song, after, steps, at + 1, to)
+  none
+}
+
+// Where they look next if there's nothing to do. An ending that isn't taken is skipped whole.
+pub spec fn past(song: Song, at: Int) -> Int {
+  if song.items.get(at) is some(:ending(ending)) { at + 1 + ending.size } else { at + 1 }
 }
 
 pub spec fn names_pass(ending: Ending, pass: Int) -> Bool {

@@ -59,6 +59,10 @@ pub type Song {
   claim is_nested(@items, @repeats)
   claim every jump in @jumps { is_outside_endings(@items, jump.target) }
   claim is_outside_endings(@items, @coda_at)
+  claim every jump in @jumps {
+    jump.target <= jump.at and is_outside_repeats(@repeats, jump.at)
+  }
+  claim is_outside_repeats(@repeats, @coda_at)
 
 pub fn Song.new(
   verses: Count,
@@ -71,6 +75,11 @@ pub fn Song.new(
   proved require is_nested(items, repeats)
   proved require every jump in jumps { is_outside_endings(items, jump.target) }
   proved require is_outside_endings(items, coda_at)
+  proved require every jump in jumps {
+    jump.target <= jump.at and is_outside_repeats(repeats, jump.at)
+  }
+
+  proved require is_outside_repeats(repeats, coda_at)
 
   Song { verses, items, repeats, jumps, coda_at }
 }
@@ -82,6 +91,11 @@ pub spec fn is_in_ending(items: [Item], sign: Int, at: Int) -> Bool {
 
 pub spec fn is_outside_endings(items: [Item], at: Int) -> Bool {
   every sign in 0..items.size { not is_in_ending(items, sign, at) }
+}
+
+// A jump or a coda at a repeat's `start` is written before its opening sign.
+pub spec fn is_outside_repeats(repeats: [Repeat], at: Int) -> Bool {
+  every repeat in repeats { not repeat.start < at <= repeat.end }
 }
 
 // Each repeat has one closing sign, and each ending lies within its own repeat.

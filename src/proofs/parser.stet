@@ -71,3 +71,7 @@ spec fn stays_outside_endings(items: [Item], drafts: [Draft], at: Int) -> Bool {
     if draft.open_ending is some(open) { at <= open.at }
   }
 }
+
+spec fn stays_outside_repeats(drafts: [Draft], at: Int) -> Bool {
+  every draft in drafts { at <= draft.start or (draft.end is some(end) and end < at) }
+}

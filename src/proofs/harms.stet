@@ -1,0 +1,144 @@
+// Shows that singers who keep to the rules come to no harm. The lemmas follow them along a leg:
+// they have taken its first `done` steps, and are looking at position `at`.
+part of harms
+
+pub proof fn rules_do_no_harm(song: Song, route: Route) {
+  require rules.is_route(song, route)
+  claim is_harmless(song, route)
+
+  prove every jumps_taken, leg in route.legs {
+    is_harmless_leg(song, leg, leg.after?.target else 0, rules.stop_of(song, jumps_taken))
+  } by {
+    leg_does_no_harm(song, leg, leg.after?.target else 0, rules.stop_of(song, jumps_taken))
+  }
+
+  if route.coda is some(coda) { leg_does_no_harm(song, coda, song.coda_at, song.items.size) }
+}
+
+proof fn leg_does_no_harm(song: Song, leg: Leg, from: Size, to: Size) {
+  require rules.is_leg(song, leg, from, to), to <= song.items.size
+  require is_outside_endings(song.items, from), is_outside_repeats(song.repeats, to)
+  claim is_harmless_leg(song, leg, from, to)
+
+  prove is_on_leg(song, leg, from, to, 0, from)
+
+  if leg.after is some(jump) and not jump.with_repeats {
+    rest_avoids_earlier_endings(song, leg, from, to, 0, from)
+  }
+
+  rest_skips_no_bar(song, leg, from, to, 0, from)
+}
+
+spec fn is_on_leg(song: Song, leg: Leg, from: Size, to: Size, done: Int, at: Int) -> Bool {
+  opaque
+  rules.is_leg(song, leg, from, to)
+    and 0 <= done <= leg.steps.size
+    and 0 <= at
+    and to <= song.items.size
+    and leg.steps.get(done) == rules.read_on(song, leg.after, leg.steps[..done], at, to)
+}
+
+proof fn moves_on(song: Song, leg: Leg, from: Size, to: Size, done: Int, at: Int) {
+  require is_on_leg(song, leg, from, to, done, at)
+  claim 0 <= done <= leg.steps.size and 0 <= at and to <= song.items.size
+  claim if at >= to { done == leg.steps.size }
+  claim if at < to {
+    match rules.step_at(song, leg.after, leg.steps[..done], at) {
+      none => is_on_leg(song, leg, from, to, done, rules.past(song, at))
+      some(step) => leg.steps.get(done) == step and match rules.resumes_at(song, step) {
+        some(next) => is_on_leg(song, leg, from, to, done + 1, next)
+        none => done + 1 == leg.steps.size
+      }
+    }
+  }
+}
+
+proof fn rest_avoids_earlier_endings(
+  song: Song,
+  leg: Leg,
+  from: Size,
+  to: Size,
+  done: Int,
+  at: Int,
+) {
+  require is_on_leg(song, leg, from, to, done, at), 0 <= done <= leg.steps.size
+  require leg.after is some(jump) and not jump.with_repeats
+  require is_open_after_jump(song, at)
+  claim every i in done..leg.steps.size {
+    if leg.steps[i] is :bar(bar) { is_open_after_jump(song, bar) }
+  }
+
+  decreases (leg.steps.size - done, max(to - at, 0))
+
+  moves_on(song, leg, from, to, done, at)
+  if at >= to { return }
+  step = rules.step_at(song, leg.after, leg.steps[..done], at)
+    else return rest_avoids_earlier_endings(song, leg, from, to, done, rules.past(song, at))
+
+  if rules.resumes_at(song, step) is some(next) {
+    rest_avoids_earlier_endings(song, leg, from, to, done + 1, next)
+  }
+}
+
+// A bar that's due, and that singers have gone past, is in a repeat that will bring them back. No
+// repeat has gone beyond its last pass.
+spec fn will_return(song: Song, after: Jump?, steps: [Step], from: Size, at: Int) -> Bool {
+  if any index, repeat in song.repeats { rules.pass_begun(song, steps, index) > repeat.passes } {
+    return false
+  }
+
+  every missed in from..min(at, song.items.size) {
+    if is_due(song, missed) and not steps.has(:bar(missed)) {
+      any index, repeat in song.repeats {
+        repeat.start <= missed < at <= repeat.end
+          and rules.current_pass(song, after, steps, index) < repeat.passes
+      }
+    }
+  }
+}
+
+proof fn will_return_past(song: Song, after: Jump?, steps: [Step], from: Size, at: Size) {
+  require at < song.items.size, will_return(song, after, steps, from, at)
+  require rules.step_at(song, after, steps, at) is none
+  claim will_return(song, after, steps, from, rules.past(song, at))
+}
+
+proof fn will_return_after(
+  song: Song,
+  after: Jump?,
+  steps: [Step],
+  from: Size,
+  at: Size,
+  step: Step,
+) {
+  require will_return(song, after, steps, from, at)
+  require rules.step_at(song, after, steps, at) == step
+  claim if rules.resumes_at(song, step) is some(next) {
+    will_return(song, after, steps + [step], from, next)
+  }
+}
+
+proof fn rest_skips_no_bar(song: Song, leg: Leg, from: Size, to: Size, done: Int, at: Int) {
+  require is_on_leg(song, leg, from, to, done, at), 0 <= done <= leg.steps.size
+  require is_outside_repeats(song.repeats, to)
+  require leg.steps[..done].last() is not some(:leave(_))
+  require will_return(song, leg.after, leg.steps[..done], from, at)
+  claim skips_no_bar(song, leg, from, to)
+  decreases (leg.steps.size - done, max(to - at, 0))
+
+  moves_on(song, leg, from, to, done, at)
+  if at >= to { return }
+  step = rules.step_at(song, leg.after, leg.steps[..done], at) else {
+    will_return_past(song, leg.after, leg.steps[..done], from, at)
+    return rest_skips_no_bar(song, leg, from, to, done, rules.past(song, at))
+  }
+
+  next = rules.resumes_at(song, step) else {
+    prove sings_all_between(song, leg.steps, from, at)
+    return
+  }
+
+  will_return_after(song, leg.after, leg.steps[..done], from, at, step)
+  prove leg.steps[..done + 1] == leg.steps[..done] + [step]
+  rest_skips_no_bar(song, leg, from, to, done + 1, next)
+}
