@@ -4,7 +4,7 @@ part proofs/harms
 
 import ./route { Leg, Route, Step }
 import ./rules
-import ./song { Exit, Jump, Song, is_in_ending, is_outside_endings, is_outside_repeats }
+import ./song { Exit, Jump, Repeat, Song, is_in_ending, is_outside_endings, is_outside_repeats }
 
 // Singers stay before position `limit`, and only leave at the exit that their jump asks for.
 pub spec fn stays_before(leg: Leg, limit: Int) -> Bool {
@@ -98,8 +98,35 @@ pub spec fn skips_no_bar(song: Song, leg: Leg, from: Size, to: Size) -> Bool {
   }
 }
 
+// The song asks for this repeat, and a leg with no exit has all of it between these positions.
+spec fn is_owed(leg: Leg, repeat: Repeat, from: Size, to: Size) -> Bool {
+  (leg.after is none or leg.after?.with_repeats == true or repeat.is_always)
+    and leg.steps.last() is not some(:leave(_))
+    and from <= repeat.start
+    and repeat.end < to
+}
+
+spec fn is_on_every_pass(song: Song, repeat: Repeat, at: Size) -> Bool {
+  repeat.start <= at < repeat.end
+    and song.items.get(at) is some(:bar(_))
+    and is_outside_endings(song.items, at)
+}
+
+// A repeat's bars are sung once for each pass, or more if another repeat is around them too.
+pub spec fn drops_no_pass(song: Song, leg: Leg, from: Size, to: Size) -> Bool {
+  every repeat in song.repeats {
+    every at in from..to {
+      if is_owed(leg, repeat, from, to) and is_on_every_pass(song, repeat, at) {
+        leg.steps.count_of(:bar(at)) >= repeat.passes
+      }
+    }
+  }
+}
+
 pub spec fn is_harmless_leg(song: Song, leg: Leg, from: Size, to: Size) -> Bool {
-  avoids_earlier_endings(song, leg) and skips_no_bar(song, leg, from, to)
+  avoids_earlier_endings(song, leg)
+    and skips_no_bar(song, leg, from, to)
+    and drops_no_pass(song, leg, from, to)
 }
 
 pub spec fn is_harmless(song: Song, route: Route) -> Bool {

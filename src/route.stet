@@ -177,7 +177,7 @@ pub fn unfold(song: Song, max_steps: Count) -> Route {
     coda.after == result.legs.last()?.after and harms.obeys_jump(song, coda)
   }
 
-  // After a jump, no bar of an earlier ending is sung, and no bar that's due is ever left out.
+  // No bar or pass is left out, and after a jump, no bar of an earlier ending is sung.
   claim if succeeds { harms.is_harmless(song, result) } by { harms.rules_do_no_harm(song, result) }
 
   var budget = Budget { left: max_steps }

@@ -27,6 +27,15 @@ proof fn leg_does_no_harm(song: Song, leg: Leg, from: Size, to: Size) {
   }
 
   rest_skips_no_bar(song, leg, from, to, 0, from)
+  prove every index, repeat in song.repeats {
+    every bar in from..to {
+      if is_owed(leg, repeat, from, to) and is_on_every_pass(song, repeat, bar) {
+        leg.steps.count_of(:bar(bar)) >= repeat.passes
+      }
+    }
+  } by {
+    rest_drops_no_pass(song, leg, from, to, 0, from, index, bar)
+  }
 }
 
 spec fn is_on_leg(song: Song, leg: Leg, from: Size, to: Size, done: Int, at: Int) -> Bool {
@@ -141,4 +150,40 @@ proof fn rest_skips_no_bar(song: Song, leg: Leg, from: Size, to: Size, done: Int
   will_return_after(song, leg.after, leg.steps[..done], from, at, step)
   prove leg.steps[..done + 1] == leg.steps[..done] + [step]
   rest_skips_no_bar(song, leg, from, to, done + 1, next)
+}
+
+// How many of this repeat's passes have sung the bar.
+spec fn passes_sung(song: Song, steps: [Step], at: Int, index: Size, bar: Size) -> Int {
+  repeat = song.repeats.get(index) else return 0
+  if at > repeat.end { return repeat.passes }
+  rules.pass_begun(song, steps, index) - if at <= bar { 1 } else { 0 }
+}
+
+proof fn rest_drops_no_pass(
+  song: Song,
+  leg: Leg,
+  from: Size,
+  to: Size,
+  done: Int,
+  at: Int,
+  index: Size,
+  bar: Size,
+) {
+  require is_on_leg(song, leg, from, to, done, at), 0 <= done <= leg.steps.size
+  require index < song.repeats.size, is_owed(leg, song.repeats[index], from, to)
+  require is_on_every_pass(song, song.repeats[index], bar)
+  require leg.steps[..done].count_of(:bar(bar))
+    >= passes_sung(song, leg.steps[..done], at, index, bar)
+  claim leg.steps.count_of(:bar(bar)) >= song.repeats[index].passes
+  decreases (leg.steps.size - done, max(to - at, 0))
+
+  moves_on(song, leg, from, to, done, at)
+  if at >= to { return }
+  step = rules.step_at(song, leg.after, leg.steps[..done], at)
+    else return rest_drops_no_pass(song, leg, from, to, done, rules.past(song, at), index, bar)
+
+  if rules.resumes_at(song, step) is some(next) {
+    prove leg.steps[..done + 1] == leg.steps[..done] + [step]
+    rest_drops_no_pass(song, leg, from, to, done + 1, next, index, bar)
+  }
 }
