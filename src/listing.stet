@@ -1,7 +1,57 @@
 // Lays out the sung order, with a line for each bar, and if asked for, a cue for each turn.
+import io
 import unicode
 import ./route { Leg, Route, Step }
 import ./song { Bar, Count, Jump, Song }
+
+// All that's printed for a song: the legs for each verse in turn, and then the coda, once, as part
+// of the last verse.
+pub spec fn text(song: Song, route: Route, has_cues: Bool) -> [u8] {
+  layout = Layout(song, has_cues)
+  verses_text(layout, song, route, song.verses)
+    + if route.coda is some(coda) { leg_text(layout, song, coda, song.verses) } else { [] }
+}
+
+spec fn verses_text(layout: Layout, song: Song, route: Route, verses: Int) -> [u8] {
+  if not 1 <= verses <= song.verses { return [] }
+  verses_text(layout, song, route, verses - 1) + verse_text(layout, song, route, verses)
+}
+
+spec fn verse_text(layout: Layout, song: Song, route: Route, verse: Count) -> [u8] {
+  route.legs.flat_map(leg => jump_text(layout, leg, verse) + leg_text(layout, song, leg, verse))
+}
+
+spec fn jump_text(layout: Layout, leg: Leg, verse: Count) -> [u8] {
+  jump = leg.after else return []
+  if layout.has_cues { line_text(layout, verse, describe_jump(jump).bytes) } else { [] }
+}
+
+spec fn leg_text(layout: Layout, song: Song, leg: Leg, verse: Count) -> [u8] {
+  leg.steps.flat_map(step => step_text(layout, song, step, verse))
+}
+
+// Only the wording of a cue, and the widths, are taken from the code.
+spec fn step_text(layout: Layout, song: Song, step: Step, verse: Count) -> [u8] {
+  if step is :bar(at) and song.items.get(at) is some(:bar(bar)) {
+    return line_text(layout, verse, bar_text(layout, bar, verse))
+  }
+
+  if layout.has_cues {
+    line_text(layout, verse, layout.describe(song, step, verse).bytes)
+  } else {
+    []
+  }
+}
+
+spec fn bar_text(layout: Layout, bar: Bar, verse: Count) -> [u8] {
+  words = bar.words.get(if bar.words.size == 1 { 0 } else { verse - 1 }) else return bar.name.bytes
+  if words.size == 0 { return bar.name.bytes }
+  unicode.pad_end(bar.name, layout.name_width).bytes + "  ".bytes + words.bytes
+}
+
+spec fn line_text(layout: Layout, verse: Count, rest: [u8]) -> [u8] {
+  "verse ".bytes + "{verse}".pad_end(layout.verse_width).bytes + "  ".bytes + rest + ['\n']
+}
 
 // The widths line up the names and the words in columns.
 type Layout { verse_width: Int, name_width: Int, has_cues: Bool }
@@ -38,24 +88,43 @@ fn Layout.describe(self, song: Song, step: Step, verse: Count) -> Text {
   }
 }
 
-fn Layout.line(self, verse: Count, text: Str) -> Text {
-  "verse {"{verse}".pad_end(@verse_width)}  {text}"
+fn Layout.line(self, verse: Count, rest: Str) -> Text {
+  claim result.bytes == line_text(self, verse, rest.bytes)
+
+  "verse {"{verse}".pad_end(@verse_width)}  {rest}\n"
 }
 
-fn Layout.leg_lines<E>(self, song: Song, leg: Leg, verse: Count, emit: fn(Str) fails E) {
-  for step in leg.steps {
-    if @has_cues or step is :bar(_) { emit(@line(verse, @describe(song, step, verse))) }
+fn Layout.print_step(self, song: Song, step: Step, verse: Count) {
+  claim io.printed() == step_text(self, song, step, verse)
+
+  if @has_cues or step is :bar(_) { Stdout.write(@line(verse, @describe(song, step, verse))) }
+}
+
+fn Layout.print_leg(self, song: Song, leg: Leg, verse: Count) {
+  claim io.printed() == leg_text(self, song, leg, verse)
+
+  for step in leg.steps { @print_step(song, step, verse) }
+}
+
+fn Layout.print_verse(self, song: Song, route: Route, verse: Count) {
+  claim io.printed() == verse_text(self, song, route, verse)
+
+  for leg in route.legs {
+    if @has_cues and leg.after is some(jump) { Stdout.write(@line(verse, describe_jump(jump))) }
+    @print_leg(song, leg, verse)
   }
 }
 
-pub fn each_line<E>(song: Song, route: Route, has_cues: Bool, emit: fn(Str) fails E) {
+// The output is buffered, so it takes a flush to learn whether any was lost.
+pub fn print(song: Song, route: Route, has_cues: Bool) {
+  claim io.printed() == text(song, route, has_cues)
+
   layout = Layout(song, has_cues)
-  for verse in 1..=song.verses {
-    for leg in route.legs {
-      if has_cues and leg.after is some(jump) { emit(layout.line(verse, describe_jump(jump))) }
-      layout.leg_lines(song, leg, verse, emit)
-    }
+  for done in 0..song.verses {
+    invariant io.printed() == verses_text(layout, song, route, done)
+
+    layout.print_verse(song, route, done + 1)
   }
 
-  if route.coda is some(coda) { layout.leg_lines(song, coda, song.verses, emit) }
+  if route.coda is some(coda) { layout.print_leg(song, coda, song.verses) }
 }

@@ -43,9 +43,9 @@ fn run(options: Options, file: cli.File?) -> u8 {
   parsed = parser.parse(source)
   sung = route.unfold(parsed, options.max_steps)
 
-  io.with_stdout(
-    add => listing.each_line(parsed, sung, options.cues, line => add("{line}\n"))
-  ) catch e {
+  listing.print(parsed, sung, options.cues)
+  if Stdout.flush() is :failed(reason) {
+    e = io.Error { path: "standard output", reason }
     return io.report(exit_output_lost, "unfold: the output is incomplete: {e}")
   }
 

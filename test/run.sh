@@ -27,6 +27,15 @@ printf 'A (coda) Z\n' > unsung
 expect_exit 1 "$PROGRAM" unsung
 expect_text err 'unsung:1:10: bar Z is never sung'
 
+# Lost output matters more than an unsung bar. Not every system has a device that's always full.
+if [ -w /dev/full ]; then
+  echo '(verses 100000) A' > long
+  for song in in unsung long; do
+    expect_exit 3 sh -c '"$PROGRAM" "$1" > /dev/full' sh "$song"
+    expect_text err 'unfold: the output is incomplete: "standard output": the disk is full'
+  done
+fi
+
 expect_exit 2 "$PROGRAM" missing
 expect_text err 'no such file or folder'
 
