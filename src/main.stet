@@ -1,11 +1,11 @@
-// The unfold command. This is the only module that reads or prints anything.
+// The unfold command. Only this module and the listing read or print anything.
 import cli
 import io
 import scan
 import ./listing
 import ./parser
-import ./route { TooLong }
-import ./song { Count, Mistake, Place, mistake }
+import ./route { Route, TooLong }
+import ./song { Count, Mistake, Place, Song, mistake }
 import ./unsung
 
 const exit_unsung_bars: u8 = 1
@@ -38,8 +38,49 @@ fn print_at(file: cli.File?, place: Place, message: Str) {
   io.print_error("{source_name(file)}:{place.line}:{place.column}: {message}")
 }
 
-fn run(options: Options, file: cli.File?) -> u8 {
-  source = read_source(file) catch io.Error(e) { return io.report(exit_refused, "unfold: {e}") }
+// Returns the exit code.
+fn report_unsung(file: cli.File?, parsed: Song, sung: Route) -> u8 {
+  // Each unsung bar is reported once, in written order, at its own place.
+  claim print_at.calls.size == unsung.find(parsed, sung).size
+  claim before print_at(_, place, _) {
+    unsung.find(parsed, sung).get(print_at.calls.size) is some(at)
+      and parsed.items.get(at) is some(:bar(bar))
+      and place == bar.place
+  }
+
+  claim result == if print_at.calls.size == 0 { 0 } else { 1 }
+
+  missed = unsung.find(parsed, sung)
+  for index, at in missed {
+    invariant print_at.calls.size == index
+
+    bar = parsed.bar_at(at)
+    reason = unsung.reason(parsed, sung, at)
+    print_at(file, bar.place, "bar {bar.name} is never sung: {reason.explanation}")
+  }
+
+  if missed.is_empty() { 0 } else { exit_unsung_bars }
+}
+
+fn perform(options: Options, file: cli.File?, source: Str) -> u8 {
+  // A song that's refused prints no bars, and any other prints its route and nothing else.
+  claim if fails { io.printed() == [] }
+  claim if parser.parse(source) returns parsed
+      and route.unfold(parsed, options.max_steps) returns sung {
+    succeeds and io.printed() == listing.text(parsed, sung, options.cues)
+  }
+
+  // Unless that output is lost, the bars off the same route are reported, and decide the exit code.
+  claim before report_unsung(_, parsed, sung) {
+    parsed == parser.parse(source) and sung == route.unfold(parsed, options.max_steps)
+  }
+
+  claim report_unsung.calls.size <= 1
+  claim if succeeds {
+    (Stdout.flush returned :done and last report_unsung returned code and result == code)
+      or (Stdout.flush returned :failed(_) and result == 3)
+  }
+
   parsed = parser.parse(source)
   sung = route.unfold(parsed, options.max_steps)
 
@@ -49,14 +90,12 @@ fn run(options: Options, file: cli.File?) -> u8 {
     return io.report(exit_output_lost, "unfold: the output is incomplete: {e}")
   }
 
-  missed = unsung.find(parsed, sung)
-  for at in missed {
-    bar = parsed.bar_at(at)
-    reason = unsung.reason(parsed, sung, at)
-    print_at(file, bar.place, "bar {bar.name} is never sung: {reason.explanation}")
-  }
+  report_unsung(file, parsed, sung)
+}
 
-  if missed.is_empty() { 0 } else { exit_unsung_bars }
+fn run(options: Options, file: cli.File?) -> u8 {
+  source = read_source(file) catch io.Error(e) { return io.report(exit_refused, "unfold: {e}") }
+  perform(options, file, source)
 }
 
 fn main() -> u8 {
