@@ -77,11 +77,15 @@ pub spec fn avoids_earlier_endings(song: Song, leg: Leg) -> Bool {
   }
 }
 
-// Singers have to come to this bar: it's in no ending, or only in last ones.
-pub spec fn is_due(song: Song, at: Size) -> Bool {
-  song.items.get(at) is some(:bar(_)) and every sign in 0..song.items.size {
-    if is_in_ending(song.items, sign, at) { is_last_ending(song, sign) }
+pub spec fn is_in_earlier_ending(song: Song, at: Size) -> Bool {
+  any sign in 0..song.items.size {
+    is_in_ending(song.items, sign, at) and not is_last_ending(song, sign)
   }
+}
+
+// Singers who go by this position have to sing a bar there.
+pub spec fn is_due(song: Song, at: Size) -> Bool {
+  song.items.get(at) is some(:bar(_)) and not is_in_earlier_ending(song, at)
 }
 
 pub spec fn sings_all_between(song: Song, steps: [Step], from: Size, to: Size) -> Bool {

@@ -43,6 +43,7 @@ type Parser {
     jump.target <= jump.at <= @items.size and stays_outside_repeats(@repeats, jump.at)
   }
   claim if @coda_at is some(at) { stays_outside_repeats(@repeats, at) }
+  claim if @coda_at is some(at) { song.has_no_exit_from(@items, at) }
 
 pub fn parse(source: Str) -> Song {
   var parser = Parser {}

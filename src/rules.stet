@@ -60,6 +60,7 @@ pub spec fn resumes_at(song: Song, step: Step) -> Int? {
 
 // The first thing that there is to do from position `at` on, for singers who have taken `steps`.
 pub spec fn read_on(song: Song, after: Jump?, steps: [Step], at: Int, to: Size) -> Step? {
+  claim if result is some(:leave(exit)) { after?.until == exit }
   decreases to - at
 
   if not 0 <= at < min(to, song.items.size) { return none }

@@ -63,6 +63,7 @@ pub type Song {
     jump.target <= jump.at and is_outside_repeats(@repeats, jump.at)
   }
   claim is_outside_repeats(@repeats, @coda_at)
+  claim has_no_exit_from(@items, @coda_at)
 
 pub fn Song.new(
   verses: Count,
@@ -80,6 +81,7 @@ pub fn Song.new(
   }
 
   proved require is_outside_repeats(repeats, coda_at)
+  proved require has_no_exit_from(items, coda_at)
 
   Song { verses, items, repeats, jumps, coda_at }
 }
@@ -96,6 +98,10 @@ pub spec fn is_outside_endings(items: [Item], at: Int) -> Bool {
 // A jump or a coda at a repeat's `start` is written before its opening sign.
 pub spec fn is_outside_repeats(repeats: [Repeat], at: Int) -> Bool {
   every repeat in repeats { not repeat.start < at <= repeat.end }
+}
+
+pub spec fn has_no_exit_from(items: [Item], from: Size) -> Bool {
+  every at in from..items.size { items[at] is not :exit(_) }
 }
 
 // Each repeat has one closing sign, and each ending lies within its own repeat.

@@ -1,5 +1,7 @@
 // Finds the bars that nobody ever sings. A song has just one route, so they're the bars off it.
+import ./harms
 import ./route { Leg, Route }
+import ./rules
 import ./song { Song }
 
 pub table Reason   | explanation: Str {
@@ -63,6 +65,19 @@ fn add_bars(leg: Leg, edit sung: Set<Size>) {
 
 // Says why the bar at this position, which `find` returned, is never sung.
 pub fn reason(song: Song, route: Route, at: Size) -> Reason {
+  claim if rules.is_route(song, route)
+      and song.items.get(at) is some(:bar(_))
+      and not sings(route, at) {
+    match result {
+      :ending_not_taken => harms.is_in_earlier_ending(song, at)
+      :after_the_end => at < song.coda_at
+        and any jump in song.jumps { jump.until is not none and jump.at <= at }
+      :coda_not_entered => at >= song.coda_at and route.coda is none
+    }
+  } by {
+    harms.due_bar_is_sung(song, route, at)
+  }
+
   if at >= song.coda_at {
     return if route.coda is none { :coda_not_entered } else { :ending_not_taken }
   }

@@ -15,6 +15,51 @@ pub proof fn rules_do_no_harm(song: Song, route: Route) {
   if route.coda is some(coda) { leg_does_no_harm(song, coda, song.coda_at, song.items.size) }
 }
 
+// Between them, the legs go by all the music up to where the last one stops.
+pub proof fn due_bar_is_sung(song: Song, route: Route, at: Size) {
+  claim if rules.is_route(song, route) and is_due(song, at) {
+    (if at < rules.stop_of(song, route.legs.size - 1) {
+      any leg in route.legs { leg.steps.has(:bar(at)) }
+    }) and if at >= song.coda_at and route.coda is some(coda) { coda.steps.has(:bar(at)) }
+  }
+
+  if not rules.is_route(song, route) or not is_due(song, at) { return }
+  rules_do_no_harm(song, route)
+  if at < rules.stop_of(song, route.legs.size - 1) {
+    sung_by_leg(song, route, at, route.legs.size - 1)
+  }
+
+  if route.coda is some(coda) {
+    prove is_on_leg(song, coda, song.coda_at, song.items.size, 0, song.coda_at)
+    rest_of_coda_has_no_exit(song, coda, 0, song.coda_at)
+  }
+}
+
+proof fn sung_by_leg(song: Song, route: Route, at: Size, jumps_taken: Size) {
+  require rules.is_route(song, route), is_harmless(song, route), is_due(song, at)
+  require jumps_taken < route.legs.size, at < rules.stop_of(song, jumps_taken)
+  claim any leg in route.legs { leg.steps.has(:bar(at)) }
+  decreases jumps_taken
+
+  if jumps_taken > 0 and at < song.jumps[jumps_taken - 1].at {
+    sung_by_leg(song, route, at, jumps_taken - 1)
+    return
+  }
+
+  leg = route.legs[jumps_taken]
+  leaves_only_if_asked(song, leg, leg.after?.target else 0, rules.stop_of(song, jumps_taken))
+  prove leg.steps.has(:bar(at))
+}
+
+proof fn leaves_only_if_asked(song: Song, leg: Leg, from: Size, to: Size) {
+  require rules.is_leg(song, leg, from, to)
+  claim if leg.steps.last() is some(:leave(exit)) { leg.after?.until == exit }
+
+  if leg.steps.last() is some(step) {
+    prove step == rules.next_step(song, leg.after, leg.steps[..leg.steps.size - 1], from, to)
+  }
+}
+
 proof fn leg_does_no_harm(song: Song, leg: Leg, from: Size, to: Size) {
   require rules.is_leg(song, leg, from, to), to <= song.items.size
   require is_outside_endings(song.items, from), is_outside_repeats(song.repeats, to)
@@ -185,5 +230,21 @@ proof fn rest_drops_no_pass(
   if rules.resumes_at(song, step) is some(next) {
     prove leg.steps[..done + 1] == leg.steps[..done] + [step]
     rest_drops_no_pass(song, leg, from, to, done + 1, next, index, bar)
+  }
+}
+
+proof fn rest_of_coda_has_no_exit(song: Song, coda: Leg, done: Int, at: Int) {
+  require is_on_leg(song, coda, song.coda_at, song.items.size, done, at)
+  require 0 <= done <= coda.steps.size, at >= song.coda_at
+  claim every i in done..coda.steps.size { coda.steps[i] is not :leave(_) }
+  decreases (coda.steps.size - done, max(song.items.size - at, 0))
+
+  moves_on(song, coda, song.coda_at, song.items.size, done, at)
+  if at >= song.items.size { return }
+  step = rules.step_at(song, coda.after, coda.steps[..done], at)
+    else return rest_of_coda_has_no_exit(song, coda, done, rules.past(song, at))
+
+  if rules.resumes_at(song, step) is some(next) {
+    rest_of_coda_has_no_exit(song, coda, done + 1, next)
   }
 }
