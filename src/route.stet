@@ -1,4 +1,6 @@
 // Works out the route that singers take through a song.
+part proofs/route
+
 import ./harms
 import ./rules
 import ./song { Count, Exit, Jump, Repeat, Song, mistake }
@@ -20,6 +22,7 @@ pub data TooLong {}
 
 // Counts steps, so that a song that's endless in practice is refused and doesn't fill the memory.
 type Budget { left: Int }
+  claim @left >= 0
 
 fn Budget.spend(edit self, steps: Count) {
   if steps > @left { fail TooLong {} }
@@ -28,6 +31,10 @@ fn Budget.spend(edit self, steps: Count) {
 
 // The positions to sing from and up to. `times` is how many verses sing them.
 type Stretch { from: Size, to: Size, after: Jump?, times: Count }
+
+spec fn Stretch.gives(self, song: Song, leg: Leg) -> Bool {
+  leg.after == @after and rules.is_leg(song, leg, @from, @to)
+}
 
 fn is_sung_once(repeat: Repeat, after: Jump?) -> Bool {
   after is some(jump) and not jump.with_repeats and not repeat.is_always
@@ -72,6 +79,17 @@ fn sing(song: Song, stretch: Stretch, edit budget: Budget) -> Leg {
 
   claim if succeeds { harms.obeys_jump(song, result) }
 
+  // The rules allow no other leg, and this one is only refused if it's over the budget.
+  claim every leg: Leg {
+    if stretch.gives(song, leg) {
+      if succeeds { result == leg } else { leg.steps.size * stretch.times > old budget.left }
+    }
+  }
+
+  claim if succeeds {
+    budget.left == old budget.left - result.steps.size * stretch.times
+  }
+
   var steps = List<Step>(), passes = Passes { after: stretch.after }, at = stretch.from
   while at < stretch.to {
     // Going back is a step, and everything else moves forward.
@@ -81,6 +99,11 @@ fn sing(song: Song, stretch: Stretch, edit budget: Budget) -> Leg {
       == rules.read_on(song, stretch.after, steps, at, stretch.to)
     invariant every done in 0..steps.size {
       steps[done] == rules.next_step(song, stretch.after, steps[..done], stretch.from, stretch.to)
+    }
+
+    invariant budget.left == old budget.left - steps.size * stretch.times
+    invariant every leg: Leg {
+      if stretch.gives(song, leg) { steps.is_prefix_of(leg.steps) }
     }
 
     step = advance(song, edit at, edit passes) else continue
@@ -151,6 +174,12 @@ pub fn unfold(song: Song, max_steps: Count) -> Route {
   // The route is the one that the rules give, step for step.
   claim if succeeds { rules.is_route(song, result) }
 
+  // A song is accepted if, and only if, it has a route that's within the limit.
+  claim if succeeds { rules.step_count(song, result) <= max_steps }
+  claim every route: Route {
+    if rules.is_route_within(song, route, max_steps) { succeeds }
+  }
+
   // A verse begins with no jump behind it, and then takes the song's own jumps in order.
   claim if succeeds {
     1 <= result.legs.size <= song.jumps.size + 1
@@ -181,14 +210,25 @@ pub fn unfold(song: Song, max_steps: Count) -> Route {
   claim if succeeds { harms.is_harmless(song, result) } by { harms.rules_do_no_harm(song, result) }
 
   var budget = Budget { left: max_steps }
+  proof next_leg_is_affordable(song, [], max_steps)
   budget.spend(song.verses)
   opening = Stretch { from: 0, to: stop_before(song, 0), after: none, times: song.verses }
   var legs: List<Leg> = [sing(song, opening, edit budget)]
 
   for index, jump in song.jumps {
+    invariant legs.size == index + 1 and rules.are_first_legs(song, legs)
+    invariant every i in 0..index { song.jumps[i].until is none }
+    invariant every leg in legs {
+      harms.stays_before(leg, song.coda_at) and harms.obeys_jump(song, leg)
+    }
+
+    invariant budget.left == max_steps - rules.steps_in_legs(song, legs)
+
+    proof next_leg_is_affordable(song, legs, max_steps)
     budget.spend(song.verses)
     if jump.until is some(exit) {
       legs.push(sing_to_exit(song, jump, exit, edit budget))
+      proof coda_is_affordable(song, legs, max_steps)
       coda = if exit is :coda { sing_coda(song, jump, edit budget) } else { none }
       return Route { legs, coda }
     }

@@ -20,6 +20,20 @@ pub spec fn is_route(song: Song, route: Route) -> Bool {
   }
 }
 
+pub spec fn is_route_within(song: Song, route: Route, max_steps: Int) -> Bool {
+  opaque
+  is_route(song, route) and step_count(song, route) <= max_steps
+}
+
+// Each verse has a step for its start or its jump at the head of each leg. The coda counts once.
+pub spec fn step_count(song: Song, route: Route) -> Int {
+  steps_in_legs(song, route.legs) + (route.coda?.steps.size else 0)
+}
+
+pub spec fn steps_in_legs(song: Song, legs: [Leg]) -> Int {
+  legs.sum(leg => song.verses + leg.steps.size * song.verses)
+}
+
 pub spec fn are_first_legs(song: Song, legs: [Leg]) -> Bool {
   1 <= legs.size <= song.jumps.size + 1
     and (every jumps_taken, leg in legs { is_nth_leg(song, leg, jumps_taken) })
