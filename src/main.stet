@@ -26,9 +26,13 @@ fn read_source(file: cli.File?) -> Text {
   bytes = io.reader_or_stdin(file?.path()).read_all()
   if bytes.utf8() is some(text) { return text }
 
-  readable = bytes.utf8_lossy()
-  first_bad = readable.find_bytes("\u{fffd}") else panic("a byte was replaced")
-  position = scan.position(readable, first_bad)
+  var first_bad = 0
+  while bytes.decode_char(first_bad) is some((_, size)) { first_bad += size }
+
+  // A byte order mark takes up no column.
+  readable = bytes[..first_bad].utf8_lossy()
+  before = readable.trim_prefix("\u{feff}")
+  position = scan.position(before, before.size)
   fail mistake(Place { line: position.line, column: position.column }, "the song isn't UTF-8 text")
 }
 

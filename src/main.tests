@@ -106,6 +106,20 @@ test "a song that can't be read prints no bars" with scenarios {
   })
 }
 
+test "a byte that isn't UTF-8 is found past a replacement character or a byte order mark"
+    with scenarios {
+  with_tool(() => {
+    write_file("b.song", concat(["A \"\u{fffd}\"\nB caf", [0xe9]]))
+    expect run_command("b.song") == refused("b.song:2:6: error: the song isn't UTF-8 text")
+
+    write_file("c.song", concat(["\u{feff}é ", [0xe9]]))
+    expect run_command("c.song") == refused("c.song:1:3: error: the song isn't UTF-8 text")
+
+    write_file("d.song", concat(["A\r\n", [0xff], "B"]))
+    expect run_command("d.song") == refused("d.song:2:1: error: the song isn't UTF-8 text")
+  })
+}
+
 test "a song with too many steps prints no bars" with scenarios {
   with_tool(() => {
     expect run_command("a.song --max-steps 3") == printed(["verse 1  A", "verse 1  B"])
