@@ -17,7 +17,10 @@
    printed.
 
 ## Other rules that a user would notice
-- Only a song's first mistake is reported, as `FILE:LINE:COLUMN: error: …`. Columns count characters.
+- Only a song's first mistake is reported, as `FILE:LINE:COLUMN: error: …`. A mistake that
+  takes the whole song to see, such as a repeat that's never closed, a pass with no ending or words
+  for the wrong number of verses, is looked for after all the others.
+- Columns count characters, and a line ends with LF or CR LF.
 - A song is UTF-8, and needs at least one bar.
 - A bar can't be named `x` and a number, or `DC`, `DS`, `segno`, `coda`, `fine` or `always` with any
   capitals or dots, so that a misplaced count or direction isn't quietly sung as a bar.

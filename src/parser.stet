@@ -47,7 +47,7 @@ type Parser {
 
 pub fn parse(source: Str) -> Song {
   var parser = Parser {}
-  for token in tokens.tokenize(source) { parser.add(token) }
+  tokens.each_token(source, token => parser.add(token))
   parser.finish()
 }
 

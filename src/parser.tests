@@ -27,6 +27,15 @@ test "mistakes in bars" {
   expect refusal("A\u{1b}") == "1:2: unexpected character U+001B"
 }
 
+test "of two mistakes, the first is reported" {
+  expect refusal("A A\n?") == "1:3: there is already a bar named A, on line 1"
+  expect refusal("A :| (Slowly)") == "1:3: this :| has no |: before it"
+  expect refusal("A ? A") == "1:3: unexpected character '?'"
+
+  // It takes the whole song to show that this repeat is never closed.
+  expect refusal("|: A ?") == "1:6: unexpected character '?'"
+}
+
 test "words belong to the bar before them" {
   expect bars("(Verses 2) A \"one\"\n  \"two # (la) |\" B C \"\\\"oh\\\" \\\\\"")
       .map(bar => bar.words)

@@ -23,19 +23,17 @@ pub data JumpWords { segno: Count?, until: Exit?, with_repeats: Bool }
 
 pub data Token { symbol: Symbol, place: Place }
 
-pub fn tokenize(source: Str) -> List<Token> {
-  var tokens = List<Token>()
+// Each token is handed over before the next is read, so that mistakes are met in written order.
+pub fn each_token<E>(source: Str, handle: fn(Token) fails E) {
   for index, line in source.lines() {
     var input = scan.new(line), column = 1
     while not input.is_at_end() {
       start = input.offset()
       place = Place { line: index + 1, column }
-      if read_symbol(edit input, place) is some(symbol) { tokens.push(Token { symbol, place }) }
+      if read_symbol(edit input, place) is some(symbol) { handle(Token { symbol, place }) }
       column += input.text_since(start).char_count()
     }
   }
-
-  tokens
 }
 
 // Returns none after spaces, a comment or a plain barline, which mean nothing.
