@@ -43,9 +43,14 @@ type Parser {
     jump.target <= jump.at <= @items.size and stays_outside_repeats(@repeats, jump.at)
   }
   claim if @coda_at is some(at) { stays_outside_repeats(@repeats, at) }
+  claim if @coda_at is some(at) {
+    every jump in @jumps { jump.at <= at }
+  }
   claim if @coda_at is some(at) { song.has_no_exit_from(@items, at) }
 
 pub fn parse(source: Str) -> Song {
+  claim terminates
+
   var parser = Parser {}
   tokens.each_token(source, token => parser.add(token))
   parser.finish()

@@ -72,6 +72,7 @@ pub fn Song.new(
   take jumps: List<Jump>,
   coda_at: Size,
 ) -> Song {
+  proved require coda_at <= items.size, every jump in jumps { jump.at <= coda_at }
   proved require signs_match(items, repeats)
   proved require is_nested(items, repeats)
   proved require every jump in jumps { is_outside_endings(items, jump.target) }

@@ -28,6 +28,8 @@ pub fn each_token<E>(source: Str, handle: fn(Token) fails E) {
   for index, line in source.lines() {
     var input = scan.new(line), column = 1
     while not input.is_at_end() {
+      decreases input.rest.size
+
       start = input.offset()
       place = Place { line: index + 1, column }
       if read_symbol(edit input, place) is some(symbol) { handle(Token { symbol, place }) }
@@ -38,6 +40,8 @@ pub fn each_token<E>(source: Str, handle: fn(Token) fails E) {
 
 // Returns none after spaces, a comment or a plain barline, which mean nothing.
 fn read_symbol(edit input: Scanner, place: Place) -> Symbol? {
+  claim if succeeds { input.rest.size < old input.rest.size }
+
   if not input.eat_chars_while(c => c.is_space()).is_empty() { return none }
   if input.eat("#") {
     // In a file whose lines end with CR alone, a comment mustn't swallow the rest of the song.

@@ -17,6 +17,7 @@ spec fn sings(route: Route, at: Size) -> Bool {
 
 // Returns the positions of those bars, in written order.
 pub fn find(song: Song, route: Route) -> List<Size> {
+  claim terminates
   claim every at: Size {
     result.has(at) == (song.items.get(at) is some(:bar(_)) and not sings(route, at))
   }
