@@ -57,6 +57,8 @@ spec fn line_text(layout: Layout, verse: Count, rest: [u8]) -> [u8] {
 type Layout { verse_width: Int, name_width: Int, has_cues: Bool }
 
 fn Layout.new(song: Song, has_cues: Bool) -> Layout {
+  claim result.has_cues == has_cues
+
   var name_width = 0
   for item in song.items {
     if item is :bar(bar) {
