@@ -55,9 +55,7 @@ fn report_unsung(file: cli.File?, parsed: Song, sung: Route) -> u8 {
   claim result == if print_at.calls.size == 0 { 0 } else { 1 }
 
   missed = unsung.find(parsed, sung)
-  for index, at in missed {
-    invariant print_at.calls.size == index
-
+  for at in missed {
     bar = parsed.bar_at(at)
     reason = unsung.reason(parsed, sung, at)
     print_at(file, bar.place, "bar {bar.name} is never sung: {reason.explanation}")

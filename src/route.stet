@@ -107,11 +107,16 @@ fn sing(song: Song, stretch: Stretch, edit budget: Budget) -> Leg {
     }
 
     step = advance(song, edit at, edit passes) else continue
+
+    // The step is the one that's due. Saying so here keeps the proof short.
+    prove step == rules.next_step(song, stretch.after, steps, stretch.from, stretch.to)
     budget.spend(stretch.times)
     steps.push(step)
     if step is :leave(_) { break }
   }
 
+  // Singers have reached the end of the stretch or have left, so no step is due.
+  prove rules.next_step(song, stretch.after, steps, stretch.from, stretch.to) is none
   Leg { after: stretch.after, steps }
 }
 
@@ -210,14 +215,12 @@ pub fn unfold(song: Song, max_steps: Count) -> Route {
   claim if succeeds { harms.is_harmless(song, result) } by { harms.rules_do_no_harm(song, result) }
 
   var budget = Budget { left: max_steps }
-  proof next_leg_is_affordable(song, [], max_steps)
   budget.spend(song.verses)
   opening = Stretch { from: 0, to: stop_before(song, 0), after: none, times: song.verses }
   var legs: List<Leg> = [sing(song, opening, edit budget)]
 
   for index, jump in song.jumps {
     invariant legs.size == index + 1 and rules.are_first_legs(song, legs)
-    invariant every i in 0..index { song.jumps[i].until is none }
     invariant every leg in legs {
       harms.stays_before(leg, song.coda_at) and harms.obeys_jump(song, leg)
     }

@@ -27,11 +27,6 @@ pub fn find(song: Song, route: Route) -> List<Size> {
   sung = sung_bars(route)
   var unsung = List<Size>()
   for at, item in song.items {
-    invariant every done: Size {
-      unsung.has(done)
-        == (done < at and song.items.get(done) is some(:bar(_)) and not sung.has(done))
-    }
-
     if item is :bar(_) and not sung.has(at) { unsung.push(at) }
   }
 

@@ -12,6 +12,7 @@ pub proof fn rules_do_no_harm(song: Song, route: Route) {
     leg_does_no_harm(song, leg, leg.after?.target else 0, rules.stop_of(song, jumps_taken))
   }
 
+  // The coda is one more leg.
   if route.coda is some(coda) { leg_does_no_harm(song, coda, song.coda_at, song.items.size) }
 }
 
@@ -29,10 +30,7 @@ pub proof fn due_bar_is_sung(song: Song, route: Route, at: Size) {
     sung_by_leg(song, route, at, route.legs.size - 1)
   }
 
-  if route.coda is some(coda) {
-    prove is_on_leg(song, coda, song.coda_at, song.items.size, 0, song.coda_at)
-    rest_of_coda_has_no_exit(song, coda, 0, song.coda_at)
-  }
+  if route.coda is some(coda) { rest_of_coda_has_no_exit(song, coda, 0, song.coda_at) }
 }
 
 proof fn sung_by_leg(song: Song, route: Route, at: Size, jumps_taken: Size) {
@@ -45,27 +43,12 @@ proof fn sung_by_leg(song: Song, route: Route, at: Size, jumps_taken: Size) {
     sung_by_leg(song, route, at, jumps_taken - 1)
     return
   }
-
-  leg = route.legs[jumps_taken]
-  leaves_only_if_asked(song, leg, leg.after?.target else 0, rules.stop_of(song, jumps_taken))
-  prove leg.steps.has(:bar(at))
-}
-
-proof fn leaves_only_if_asked(song: Song, leg: Leg, from: Size, to: Size) {
-  require rules.is_leg(song, leg, from, to)
-  claim if leg.steps.last() is some(:leave(exit)) { leg.after?.until == exit }
-
-  if leg.steps.last() is some(step) {
-    prove step == rules.next_step(song, leg.after, leg.steps[..leg.steps.size - 1], from, to)
-  }
 }
 
 proof fn leg_does_no_harm(song: Song, leg: Leg, from: Size, to: Size) {
   require rules.is_leg(song, leg, from, to), to <= song.items.size
   require is_outside_endings(song.items, from), is_outside_repeats(song.repeats, to)
   claim is_harmless_leg(song, leg, from, to)
-
-  prove is_on_leg(song, leg, from, to, 0, from)
 
   if leg.after is some(jump) and not jump.with_repeats {
     rest_avoids_earlier_endings(song, leg, from, to, 0, from)
@@ -124,7 +107,6 @@ proof fn rest_avoids_earlier_endings(
 
   decreases (leg.steps.size - done, max(to - at, 0))
 
-  moves_on(song, leg, from, to, done, at)
   if at >= to { return }
   step = rules.step_at(song, leg.after, leg.steps[..done], at)
     else return rest_avoids_earlier_endings(song, leg, from, to, done, rules.past(song, at))
@@ -157,21 +139,6 @@ proof fn will_return_past(song: Song, after: Jump?, steps: [Step], from: Size, a
   claim will_return(song, after, steps, from, rules.past(song, at))
 }
 
-proof fn will_return_after(
-  song: Song,
-  after: Jump?,
-  steps: [Step],
-  from: Size,
-  at: Size,
-  step: Step,
-) {
-  require will_return(song, after, steps, from, at)
-  require rules.step_at(song, after, steps, at) == step
-  claim if rules.resumes_at(song, step) is some(next) {
-    will_return(song, after, steps + [step], from, next)
-  }
-}
-
 proof fn rest_skips_no_bar(song: Song, leg: Leg, from: Size, to: Size, done: Int, at: Int) {
   require is_on_leg(song, leg, from, to, done, at), 0 <= done <= leg.steps.size
   require is_outside_repeats(song.repeats, to)
@@ -180,7 +147,6 @@ proof fn rest_skips_no_bar(song: Song, leg: Leg, from: Size, to: Size, done: Int
   claim skips_no_bar(song, leg, from, to)
   decreases (leg.steps.size - done, max(to - at, 0))
 
-  moves_on(song, leg, from, to, done, at)
   if at >= to { return }
   step = rules.step_at(song, leg.after, leg.steps[..done], at) else {
     will_return_past(song, leg.after, leg.steps[..done], from, at)
@@ -192,8 +158,6 @@ proof fn rest_skips_no_bar(song: Song, leg: Leg, from: Size, to: Size, done: Int
     return
   }
 
-  will_return_after(song, leg.after, leg.steps[..done], from, at, step)
-  prove leg.steps[..done + 1] == leg.steps[..done] + [step]
   rest_skips_no_bar(song, leg, from, to, done + 1, next)
 }
 
@@ -228,7 +192,6 @@ proof fn rest_drops_no_pass(
     else return rest_drops_no_pass(song, leg, from, to, done, rules.past(song, at), index, bar)
 
   if rules.resumes_at(song, step) is some(next) {
-    prove leg.steps[..done + 1] == leg.steps[..done] + [step]
     rest_drops_no_pass(song, leg, from, to, done + 1, next, index, bar)
   }
 }
@@ -239,7 +202,6 @@ proof fn rest_of_coda_has_no_exit(song: Song, coda: Leg, done: Int, at: Int) {
   claim every i in done..coda.steps.size { coda.steps[i] is not :leave(_) }
   decreases (coda.steps.size - done, max(song.items.size - at, 0))
 
-  moves_on(song, coda, song.coda_at, song.items.size, done, at)
   if at >= song.items.size { return }
   step = rules.step_at(song, coda.after, coda.steps[..done], at)
     else return rest_of_coda_has_no_exit(song, coda, done, rules.past(song, at))

@@ -7,8 +7,6 @@ proof fn legs_agree(song: Song, a: Leg, b: Leg, from: Size, to: Size, done: Size
   claim a == b
   decreases a.steps.size - done
 
-  prove a.steps.get(done) == b.steps.get(done)
-
   if done < a.steps.size { legs_agree(song, a, b, from, to, done + 1) }
 }
 
@@ -16,7 +14,6 @@ proof fn route_begins_with(song: Song, route: Route, legs: [Leg]) {
   require rules.is_route(song, route), legs.is_empty() or rules.are_first_legs(song, legs)
   claim legs.is_prefix_of(route.legs)
 
-  prove legs.size <= route.legs.size
   prove every i in 0..legs.size { legs[i] == route.legs[i] } by {
     legs_agree(
       song,
@@ -36,9 +33,6 @@ proof fn next_leg_fits(song: Song, route: Route, legs: [Leg], max_steps: Int) {
   claim has_next_leg(song, route, legs, max_steps)
 
   route_begins_with(song, route, legs)
-  prove legs.size < route.legs.size
-  prove route.legs == legs + [route.legs[legs.size]] + route.legs[legs.size + 1..]
-  prove rules.steps_in_legs(song, route.legs[legs.size + 1..]) >= 0
 }
 
 spec fn has_next_leg(song: Song, route: Route, legs: [Leg], max_steps: Int) -> Bool {
@@ -69,6 +63,5 @@ proof fn coda_is_affordable(song: Song, legs: [Leg], max_steps: Int) {
     }
   } by {
     route_begins_with(song, route, legs)
-    prove route.legs == legs
   }
 }
