@@ -93,20 +93,52 @@ read (no bars are printed then), and 3 if the output couldn't be written.
 
 ## What's proved, and what's tested
 
-These are proved of the route that's worked out for any song that is accepted:
+The proofs start from the song as it was read, and end at the bytes that are handed to standard
+output. The *route* is the bars and turns that a verse takes, and then those of the coda. An *earlier
+ending* is any but the one for its repeat's last pass.
 
+**Proved of the route:**
+
+- It's the one that the rules above give, step for step. src/rules.stet states them for the prover.
+- A song that has been read is accepted exactly when it has a route within the limit on steps.
 - No bar of the coda is sung, and no exit is taken, until after a jump that asks for that exit. The
   coda is entered exactly when the verse ends by leaving for it.
 - After a jump that doesn't say `with repeats`, and until the next jump, singers never go back for a
-  repeat, and take no ending but that of its last pass, unless the repeat says `(always)`. If no
-  repeat says so, no bar is sung twice in that stretch, or twice within a coda that follows it.
-- The bars found to be unsung are exactly those that aren't on the route, each once, in written order.
-- Working out the route always comes to an end. The proof relies on the limit on steps.
+  repeat, and sing no bar of an earlier ending, unless the repeat says `(always)`. If no repeat says
+  so, no bar is sung twice in that stretch, or twice within a coda that follows it.
+- From the start, a jump's target or the start of the coda, up to the next jump, the end or a mark
+  for the exit that's taken, no bar is left out unless it's in an earlier ending.
+- If such a stretch has no exit taken, and holds the whole of a repeat that the song asks for, each
+  bar of that repeat that's in no ending is sung at least once for each pass.
 
-That every jump comes before the coda is checked on each run.
+src/harms.stet words the last four apart from the rules, so that they check the rules too.
 
-The rest is only tested: reading the notation, which songs are accepted or refused as endless, that
-the route has the right bars in the right order (including that the other endings' bars are skipped),
-the verses and words, the place and reason given for an unsung bar, and the printing. Besides
-examples, the tests compare the whole command with a separate model on over 1,500 made-up songs, and
-run it on the largest song that the default limit allows.
+**Proved of the output:**
+
+- For each verse in turn, there's one line for each bar on the route, in order, with that verse's
+  number and words. The coda follows once, in the last verse. Nothing else is printed but cues, and
+  those only with `--cues`.
+- A song that's refused for its notation, a loop or its length prints no bars.
+- Unless output was lost, which gives exit code 3, there's one report for each bar off the route, in
+  written order and with that bar's place, and none for any other. The exit code is 1 if there's a
+  report, and otherwise 0.
+- The reason that's chosen for a bar fits where it is: in an earlier ending, past a jump that asks
+  for an exit, or in a coda that isn't entered.
+
+**Also proved:** the repeats and endings of a song that has been read nest properly, and no jump
+lands in an ending. Reading a song, working out its route and finding its unsung bars always come to
+an end, the second by way of the limit on steps. Nothing is proved about how long they take, or that
+the command never panics: indexes and sums that aren't proved safe are checked as it runs.
+
+**Only tested:**
+
+- That the notation is read as this page says, which songs are refused for a mistake, and the line
+  and column that a bar or a mistake is given.
+- The wording of cues, reports and errors, including that a report shows its bar's name and the
+  chosen reason. So is the rest of that reason: that the ending is taken on no pass at all.
+- The widths of the columns, the options, reading the input, and exit code 2.
+
+Besides examples, the tests compare both outputs and the exit code with a separate model's, on over
+1,500 made-up songs. Those have words, ranges of passes, repeats with no count, and varied spelling
+and layout. Scripts run the built command on a full disk, and on the largest song that the default
+limit allows.
