@@ -84,6 +84,23 @@ test "mistakes in endings" {
   expect refusal("|: [3-1. A] :|") == "1:4: the passes 3-1 run backward"
 }
 
+test "passes with a dot after each aren't sung as a bar" {
+  passes = each("2.3. ", "2. 3. ", "2.-4. ", "2. - 4. ", "2.3.")
+  expect refusal("|: A [1. B] [{passes}C] :|")
+    == "1:13: an ending's passes take just one dot, as in [1, 2. or [1-3."
+}
+
+test "a misspelled count isn't sung as a bar" {
+  count = each("X3", "3x", "x3.", "x3#")
+  expect refusal("|: A :|{count} B")
+    == "1:8: {count} looks like a count: write one as in :|x3, or put the bar on a new line"
+}
+
+test "a jump with a number and no parentheses isn't sung as a bar" {
+  expect refusal("(segno 2) A D.S.2")
+    == "1:13: D.S.2 can't name a bar, and a direction goes in parentheses"
+}
+
 test "each pass needs exactly one ending" {
   expect refusal("|: [1-2. A] [2. B] :|") == "1:13: pass 2 already has an ending"
   for source in ["|: [1. A] :|", "|: [1. A] [3. B] :|", "|: [1. A] [3. B] :|x2"] {
