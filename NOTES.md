@@ -22,8 +22,13 @@
   for the wrong number of verses, is looked for after all the others.
 - Columns count characters, and a line ends with LF or CR LF.
 - A song is UTF-8, and needs at least one bar.
-- A bar can't be named `x` and a number, or `DC`, `DS`, `segno`, `coda`, `fine` or `always` with any
-  capitals or dots, so that a misplaced count or direction isn't quietly sung as a bar.
+- So that a misplaced or misspelled sign isn't quietly sung as a bar, these are refused:
+  - a bar named `x` and a number; or `DC`, `DS`, `segno`, `coda`, `fine` or `always`, with any
+    capitals or dots; or with a name that begins `D.C.` or `D.S.`
+  - a bar that looks like a count, such as `X3`, `x3.`, `x 3` or `3x`, right after a `:|` on the same
+    line
+  - more passes after an ending's dot, as in `[2.3.` or `[2. - 4.`. If that was meant as a bar, a `|`
+    before it says so.
 - Capitals and commas make no difference in a direction, and a space can stand for a dot. `(segno)`
   is the same as `(segno 1)`.
 - Words stay on one line, and can't hold tabs, other control characters or text-direction marks.

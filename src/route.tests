@@ -65,8 +65,8 @@ test "however a repeat's count is written, it's kept or the song is refused" {
 test "a bar's name can resemble passes or a count" {
   expect order("|: 1.1 [1. 1.2] [2. 8.a 9.] [3.10 11] :|") == "1.1 1.2 1.1 8.a 9. 1.1 10 11"
   expect order("1. |: 2. [1. | 3.] [2.\n4.] :|") == "1. 2. 3. 2. 4."
-  expect order("X1 |: 3x :|\nX2 |: A :|x1 X3 |: B :| X |: C :| 4 xa")
-    == "X1 3x 3x X2 A X3 B B X C C 4 xa"
+  expect order("X1 |: 3x :|\nX2 |: A :|x1 X3 |: B :| X |: C :| 4 x'5")
+    == "X1 3x 3x X2 A X3 B B X C C 4 x'5"
 }
 
 test "a jump goes back to the beginning or to its segno, once" {

@@ -26,13 +26,22 @@ pub data Token { symbol: Symbol, place: Place }
 // Each token is handed over before the next is read, so that mistakes are met in written order.
 pub fn each_token<E>(source: Str, handle: fn(Token) fails E) {
   for index, line in source.lines() {
-    var input = scan.new(line), column = 1
+    var input = scan.new(line), column = 1, follows_repeat = false
     while not input.is_at_end() {
       decreases input.rest.size
 
       start = input.offset()
       place = Place { line: index + 1, column }
-      if read_symbol(edit input, place) is some(symbol) { handle(Token { symbol, place }) }
+      if read_symbol(edit input, place) is some(symbol) {
+        if follows_repeat and symbol is :name(name) and is_like_count(line[start..]) {
+          advice = "write one as in :|x3, or put the bar on a new line"
+          fail mistake(place, "{name} looks like a count: {advice}")
+        }
+
+        follows_repeat = symbol is :repeat_end
+        handle(Token { symbol, place })
+      }
+
       column += input.text_since(start).char_count()
     }
   }
@@ -72,11 +81,33 @@ fn read_word(edit input: Scanner, place: Place) -> Symbol {
   }
 
   // A direction that lost its parentheses mustn't quietly become a bar.
-  if name.lower_ascii().replace(".", "")[..] is "dc" | "ds" | "segno" | "always" | "coda" | "fine" {
+  if is_like_direction(name) {
     fail mistake(place, "{name} can't name a bar, and a direction goes in parentheses")
   }
 
   :name(name)
+}
+
+fn is_like_direction(name: Str) -> Bool {
+  lower = name.lower_ascii()
+  lower.replace(".", "")[..] is "dc" | "ds" | "segno" | "always" | "coda" | "fine"
+    or lower.starts_with("d.c.")
+    or lower.starts_with("d.s.")
+}
+
+// Says whether the text begins with a count in another spelling, such as X3, x3., x 3 or 3x.
+fn is_like_count(text: Str) -> Bool {
+  var ahead = scan.new(text)
+  has_number_first = not ahead.eat_chars_while(c => c.is_digit()).is_empty()
+  skip_spaces(edit ahead)
+  if not (ahead.eat("x") or ahead.eat("X")) { return false }
+  if has_number_first {
+    (before_comment, _) = ahead.eat_chars_while(is_in_name).cut('#')
+    return before_comment is "" | "."
+  }
+
+  skip_spaces(edit ahead)
+  ahead.peek() is some(c) and unicode.is_digit(c)
 }
 
 fn read_words(edit input: Scanner, place: Place) -> Text {
@@ -104,6 +135,10 @@ fn read_passes(edit input: Scanner, place: Place) -> List<PassRange> {
     fail mistake(place, "an ending begins with its passes and a dot, as in [1. or [1, 3-5.")
   }
 
+  if is_like_more_passes(input.rest) {
+    fail mistake(place, "an ending's passes take just one dot, as in [1, 2. or [1-3.")
+  }
+
   written.split(',').map(part => {
     (from, to) = part.cut('-')
     first = to_count(from.trim(), place)
@@ -114,6 +149,20 @@ fn read_passes(edit input: Scanner, place: Place) -> List<PassRange> {
 
     PassRange { first, last }
   })
+}
+
+// Printed music has a dot after each pass, as in 2.3. or 2. - 4., which mustn't become a bar. After
+// a space, a name such as 8.a or 1.2 is still a bar.
+fn is_like_more_passes(after_dot: Str) -> Bool {
+  var ahead = scan.new(after_dot)
+  is_spaced = ahead.peek() is some(first) and first.is_space()
+  _ = ahead.eat_chars_while(c => c.is_space() or c == '-')
+  if ahead.eat_chars_while(c => c.is_digit() or c == '-').is_empty() or not ahead.eat(".") {
+    return false
+  }
+
+  rest_of_name = ahead.eat_chars_while(is_in_name)
+  not is_spaced or rest_of_name.is_empty() or rest_of_name.ends_with(".")
 }
 
 // Capitals, dots and commas make no difference in a direction.
@@ -162,6 +211,8 @@ fn to_count(digits: Str, place: Place) -> Count {
   number = digits.parse_digits(10) else fail mistake(place, "{digits} is too large")
   Count.of(number) else fail mistake(place, "verses and passes are counted from 1")
 }
+
+fn skip_spaces(edit input: Scanner) { _ = input.eat_chars_while(c => c.is_space()) }
 
 fn is_in_name(c: Char) -> Bool {
   unicode.is_letter(c)
