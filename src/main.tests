@@ -120,6 +120,16 @@ test "a byte that isn't UTF-8 is found past a replacement character or a byte or
   })
 }
 
+test "places count lines that end with CR alone" with scenarios {
+  with_tool(() => {
+    expect run_command("", input: "A\r(coda)\r\n Z\r").stderr
+      == "<stdin>:3:2: bar Z is never sung: no jump leads to the coda\n"
+
+    write_file("b.song", concat(["A\rB\r", [0xff]]))
+    expect run_command("b.song") == refused("b.song:3:1: error: the song isn't UTF-8 text")
+  })
+}
+
 test "a song with too many steps prints no bars" with scenarios {
   with_tool(() => {
     expect run_command("a.song --max-steps 3") == printed(["verse 1  A", "verse 1  B"])
