@@ -212,7 +212,9 @@ fn Copyist.pass_list(edit self, passes: [Int]) -> Text {
 // A song's source, and where each token begins in it, as "line:column".
 pub data Page { source: Text, places: List<Text> }
 
-const gaps: List<Text> = [" ", " ", "   ", "\t", " | ", "\u{a0}", "\n", "\r\n  ", " # (é |:\n\n"]
+const gaps: List<Text> = [" ", " ", "   ", "\t", " | ", "\u{a0}", "\n", "\n  ", " # (é |:\n\n"]
+
+const line_ends: List<Text> = ["\n", "\r\n", "\r"]
 
 pub fn lay_out(tokens: [Text], seed: u64) -> Page {
   var rng = random.new(seed), source = "", places = List<Text>(), line = 1, column = 1
@@ -226,7 +228,7 @@ pub fn lay_out(tokens: [Text], seed: u64) -> Page {
 
     places.push("{line}:{column}")
     column += token.char_count()
-    source.add("{gap}{token}")
+    source.add("{gap.replace("\n", line_ends[rng.below(line_ends.size)])}{token}")
   }
 
   Page { source, places }
