@@ -20,7 +20,7 @@
 - Only a song's first mistake is reported, as `FILE:LINE:COLUMN: error: …`. A mistake that
   takes the whole song to see, such as a repeat that's never closed, a pass with no ending or words
   for the wrong number of verses, is looked for after all the others.
-- Columns count characters, and a line ends with LF or CR LF.
+- Columns count characters, and a line ends with LF, CR LF or CR.
 - A song is UTF-8, and needs at least one bar.
 - So that a misplaced or misspelled sign isn't quietly sung as a bar, these are refused:
   - a bar named `x` and a number; or `DC`, `DS`, `segno`, `coda`, `fine` or `always`, with any

@@ -1,11 +1,11 @@
 // The unfold command. Only this module and the listing read or print anything.
 import cli
 import io
-import scan
 import ./listing
 import ./parser
 import ./route { Route, TooLong }
 import ./song { Count, Mistake, Place, Song, mistake }
+import ./tokens
 import ./unsung
 
 const exit_unsung_bars: u8 = 1
@@ -29,11 +29,8 @@ fn read_source(file: cli.File?) -> Text {
   var first_bad = 0
   while bytes.decode_char(first_bad) is some((_, size)) { first_bad += size }
 
-  // A byte order mark takes up no column.
-  readable = bytes[..first_bad].utf8_lossy()
-  before = readable.trim_prefix("\u{feff}")
-  position = scan.position(before, before.size)
-  fail mistake(Place { line: position.line, column: position.column }, "the song isn't UTF-8 text")
+  place = tokens.place_after(bytes[..first_bad].utf8_lossy())
+  fail mistake(place, "the song isn't UTF-8 text")
 }
 
 fn source_name(file: cli.File?) -> Str { file?.text() else "<stdin>" }

@@ -23,9 +23,20 @@ pub data JumpWords { segno: Count?, until: Exit?, with_repeats: Bool }
 
 pub data Token { symbol: Symbol, place: Place }
 
+// A line ends with LF, CR LF or CR, and a byte order mark takes up no column.
+fn lines_of(source: Str) -> List<Str> { source.lines().flat_map(line => line.split('\r').list()) }
+
+// The place of whatever comes next after this much of a source.
+pub fn place_after(start: Str) -> Place {
+  // The space stands for it, so that it has a line even at the start of one.
+  marked = "{start} "
+  lines = lines_of(marked)
+  Place { line: lines.size, column: lines[lines.size - 1].char_count() }
+}
+
 // Each token is handed over before the next is read, so that mistakes are met in written order.
 pub fn each_token<E>(source: Str, handle: fn(Token) fails E) {
-  for index, line in source.lines() {
+  for index, line in lines_of(source) {
     var input = scan.new(line), column = 1, follows_repeat = false
     while not input.is_at_end() {
       decreases input.rest.size
@@ -53,8 +64,7 @@ fn read_symbol(edit input: Scanner, place: Place) -> Symbol? {
 
   if not input.eat_chars_while(c => c.is_space()).is_empty() { return none }
   if input.eat("#") {
-    // In a file whose lines end with CR alone, a comment mustn't swallow the rest of the song.
-    _ = input.eat_until('\r')
+    _ = input.eat_until('\n')
     return none
   }
 
