@@ -36,6 +36,16 @@ test "of two mistakes, the first is reported" {
   expect refusal("|: A ?") == "1:6: unexpected character '?'"
 }
 
+test "a second ending for a pass is reported where it's written, and before later mistakes" {
+  expect refusal("|: A [2. B]\n[1-2. C] :|") == "2:1: pass 2 already has an ending"
+  expect refusal("|: A [1. B] [1. C] :|\n?") == "1:13: pass 1 already has an ending"
+}
+
+test "of two mistakes that take the whole song to see, the first is reported" {
+  expect refusal("|: A\nB \"a\" \"b\"") == "1:1: this |: has no :| after it"
+  expect refusal("A \"a\" \"b\"\n(fine)") == "1:1: bar A has words for 2 verses, but the song has 1"
+}
+
 test "words belong to the bar before them" {
   expect bars("(Verses 2) A \"one\"\n  \"two # (la) |\" B C \"\\\"oh\\\" \\\\\"")
       .map(bar => bar.words)
