@@ -46,6 +46,47 @@ test "of two mistakes that take the whole song to see, the first is reported" {
   expect refusal("A \"a\" \"b\"\n(fine)") == "1:1: bar A has words for 2 verses, but the song has 1"
 }
 
+// Each line has one mistake, whatever lines are around it. An @ stands for a new bar.
+table Fault    | line: Str             | takes_whole_song: Bool {
+  stray        | "@ ?"                 | false
+  unknown      | "@ (Slowly)"          | false
+  same_name    | "@ @"                 | false
+  stray_count  | "@ x3"                | false
+  same_pass    | "|: @ [1.] [1-2.] :|" | false
+  covered_pass | "|: @ [2.] [1-2.] :|" | false
+  open_ending  | "|: @ [1. :|"         | false
+  open_repeat  | "|: @"                | true
+  missing_pass | "|: @ [1.] :|"        | true
+  extra_words  | "@ \"a\" \"b\""       | true
+  idle_fine    | "@ (fine)"            | true
+  missing_coda | "@ (to coda)"         | true
+}
+
+test "of any mistakes, the first is reported, but those that take the whole song come last" {
+  faults = [each(Fault.all), each(Fault.all), each(Fault.all)]
+  lines = List.filled_by(faults.size, i => faults[i].line.replace("@", "B{i}"))
+  first = faults.find_where(fault => not fault.takes_whole_song) else 0
+  alone = refusal("\n".repeat(first) + lines[first])
+  expect alone.starts_with("{first + 1}:")
+  expect refusal(lines.join("\n")) == alone
+}
+
+test "the ending that's blamed is the first to name a pass again" (spans: List<(u8, u8)>) {
+  var source = "A |:", named = Set<Int>(), expected: Text? = none
+  for index, (from, extra) in spans {
+    first = Int(from) % 20 + 1
+    passes = List.filled_by(Int(extra) % 3 + 1, i => first + i)
+    source.add("\n[{first}-{first + passes.size - 1}.]")
+    if expected is none and passes.first_where(pass => named.has(pass)) is some(pass) {
+      expected = "{index + 2}:1: pass {pass} already has an ending"
+    }
+
+    named.extend(passes)
+  }
+
+  expect refusal(source) == (expected else "1:3: this |: has no :| after it")
+}
+
 test "words belong to the bar before them" {
   expect bars("(Verses 2) A \"one\"\n  \"two # (la) |\" B C \"\\\"oh\\\" \\\\\"")
       .map(bar => bar.words)
