@@ -19,7 +19,8 @@
 ## Other rules that a user would notice
 - Only a song's first mistake is reported, as `FILE:LINE:COLUMN: error: …`. A mistake that
   takes the whole song to see, such as a repeat that's never closed, a pass with no ending or words
-  for the wrong number of verses, is looked for after all the others.
+  for the wrong number of verses, is looked for after all the others, and an endless loop after
+  those. A file that isn't UTF-8 is refused before any of it is read as a song.
 - Columns count characters, and a line ends with LF, CR LF or CR.
 - A song is UTF-8, and needs at least one bar.
 - So that a misplaced or misspelled sign isn't quietly sung as a bar, these are refused:

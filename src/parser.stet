@@ -1,7 +1,9 @@
 // Turns a song's source into a Song, or fails with its first Mistake.
 part proofs/parser
 
-import ./song { Bar, Count, Ending, Exit, Item, Jump, PassRange, Place, Repeat, Song, mistake }
+import ./song {
+  Bar, Count, Ending, Exit, Item, Jump, Mistake, PassRange, Place, Repeat, Song, mistake,
+}
 import ./tokens { JumpWords, Symbol, Token }
 
 // An ending whose ] is still to come.
@@ -14,7 +16,7 @@ type Draft {
   end: Size? = none,
   times: Count? = none,
   is_always: Bool = false,
-  ending_passes: List<(PassRange, Place)> = [],
+  ending_passes: List<PassRange> = [],  // In rising order, and none overlap.
   open_ending: OpenEnding? = none,
 }
 
@@ -154,8 +156,8 @@ fn Parser.open_ending(edit self, passes: [PassRange], place: Place) {
 
   edit draft = @repeats[repeat]
   draft.expect_no_open_ending()
+  for range in passes { draft.add_passes(range, place) }
   draft.open_ending = OpenEnding { place, at: @items.size }
-  for range in passes { draft.ending_passes.push((range, place)) }
   @items.push(:ending(Ending { repeat, passes, size: 0 }))
 }
 
@@ -228,55 +230,62 @@ fn Parser.start_coda(edit self, place: Place) {
 
 // A (to coda) that no jump asks for is allowed, since its effect is that the coda is never sung.
 // An idle (fine) would leave no such trace.
-fn Parser.check_exits(self) {
+fn Parser.exit_mistakes(self) -> List<Mistake> {
   has_al_fine = @jumps.any(jump => jump.until is some(:fine))
-  for (exit, place) in @exits {
-    match exit {
-      :coda => if @coda_at is none { fail mistake(place, "the song has no (coda) to go to") }
-      :fine => if not has_al_fine { fail mistake(place, "(fine) needs a jump that says al fine") }
-    }
-  }
+  @exits.filter_map(((exit, place)) => match exit {
+    :coda if @coda_at is none => mistake(place, "the song has no (coda) to go to")
+    :fine if not has_al_fine => mistake(place, "(fine) needs a jump that says al fine")
+    else => none
+  })
 }
 
 fn Draft.expect_no_open_ending(self) {
   if @open_ending is some(open) { fail mistake(open.place, "this ending has no ] to close it") }
 }
 
-fn Draft.finish(self) -> Repeat {
-  end = @end else fail mistake(@place, "this |: has no :| after it")
-  highest = @ending_passes.map(((range, _)) => range.last).max() else 0
-  passes = @times else max(highest, 2)
-  if not @ending_passes.is_empty() { @check_endings(passes) }
-  Repeat { start: @start, end, passes, is_always: @is_always }
+// No pass can have two endings, so that there's no doubt which is the last.
+fn Draft.add_passes(edit self, range: PassRange, place: Place) {
+  at = @ending_passes.partition_point(earlier => earlier.last < range.first)
+  if @ending_passes.get(at) is some(next) and next.first <= range.last {
+    fail mistake(place, "pass {max(next.first, range.first)} already has an ending")
+  }
+
+  @ending_passes.insert(at, range)
 }
 
-// Each pass needs exactly one ending, so that there's no doubt which is the last. An ending for a
-// pass that never comes is allowed.
-fn Draft.check_endings(self, passes: Count) {
-  var covered = 0
-  for (range, place) in @ending_passes.sorted_by(((range, _)) => range.first) {
-    if range.first <= covered {
-      fail mistake(place, "pass {range.first} already has an ending")
-    }
+fn Draft.passes(self) -> Count { @times else max(@ending_passes.last()?.last else 0, 2) }
 
-    if range.first > covered + 1 and covered < passes { break }
+// If a repeat has endings, each pass needs one. An ending for a pass that never comes is allowed.
+fn Draft.pass_with_no_ending(self) -> Int? {
+  if @ending_passes.is_empty() { return none }
+
+  var covered = 0
+  for range in @ending_passes {
+    if range.first - 1 > covered { break }
     covered = range.last
   }
 
-  if covered < passes {
-    missing = covered + 1
-    fail mistake(
-      @place,
-      "pass {missing} of this repeat has no ending (an empty one is [{missing}.])",
-    )
-  }
+  if covered < @passes() { covered + 1 } else { none }
 }
 
-fn check_words(bar: Bar, verses: Count) {
-  if bar.words.size > 1 and bar.words.size != verses {
-    found = "bar {bar.name} has words for {bar.words.size} verses"
-    fail mistake(bar.place, "{found}, but the song has {verses}")
-  }
+fn repeat_mistake(draft: Draft) -> Mistake? {
+  if draft.end is none { return mistake(draft.place, "this |: has no :| after it") }
+
+  pass = try draft.pass_with_no_ending()
+  mistake(draft.place, "pass {pass} of this repeat has no ending (an empty one is [{pass}.])")
+}
+
+fn words_mistake(item: Item, verses: Count) -> Mistake? {
+  :bar(bar) = item else return none
+  if bar.words.size <= 1 or bar.words.size == verses { return none }
+
+  found = "bar {bar.name} has words for {bar.words.size} verses"
+  mistake(bar.place, "{found}, but the song has {verses}")
+}
+
+fn Draft.finish(self) -> Repeat {
+  end = @end else panic("a song with an open repeat was refused")
+  Repeat { start: @start, end, passes: @passes(), is_always: @is_always }
 }
 
 fn Parser.finish(take self) -> Song {
@@ -284,11 +293,12 @@ fn Parser.finish(take self) -> Song {
     fail mistake(Place { line: 1, column: 1 }, "the song has no bars")
   }
 
-  @check_exits()
+  // These take the whole song to see. All are collected, so that the first written is reported.
   verses = @verses else 1
-  for item in @items {
-    if item is :bar(bar) { check_words(bar, verses) }
-  }
+  mistakes = @exit_mistakes()
+    + @items.filter_map(item => words_mistake(item, verses))
+    + @repeats.filter_map(repeat_mistake)
+  if mistakes.min_by(found => (found.place.line, found.place.column)) is some(first) { fail first }
 
   repeats = @repeats.map(draft => draft.finish())
   coda_at = @coda_at else @items.size
