@@ -130,6 +130,19 @@ test "places count lines that end with CR alone" with scenarios {
   })
 }
 
+test "a message can't recolor the terminal" with scenarios {
+  with_tool(() => {
+    expect run_command("", input: "A (\u{1b}[8m)")
+      == refused(`<stdin>:1:3: error: unknown direction (\x1b[8m)`)
+    expect run_command("", input: "(verses \u{1b}[8m) A")
+      == refused(`<stdin>:1:1: error: expected a number, but found '\x1b[8m'`)
+
+    write_file("b\u{1b}[8m", "A (coda) Z")
+    expect run_command("b\u{1b}[8m").stderr.starts_with(`b\x1b[8m:1:10: bar Z`)
+    expect run_command("b\u{1b}[8m --max-steps 1").stderr.starts_with(`b\x1b[8m: error`)
+  })
+}
+
 test "a song with too many steps prints no bars" with scenarios {
   with_tool(() => {
     expect run_command("a.song --max-steps 3") == printed(["verse 1  A", "verse 1  B"])
