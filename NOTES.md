@@ -33,6 +33,7 @@
 - Capitals and commas make no difference in a direction, and a space can stand for a dot. `(segno)`
   is the same as `(segno 1)`.
 - Words stay on one line, and can't hold tabs, other control characters or text-direction marks.
+  If a message quotes one, from the song or from its file's name, it's escaped, as in `\x1b`.
 - A bar has the same words on every pass within a verse. A bar in the coda has one set of words.
 - A song has at most one coda. `(to coda)` and `(fine)` come before it, and may be written more than
   once: singers leave at the first that they're allowed to.

@@ -1,6 +1,7 @@
 // The unfold command. Only this module and the listing read or print anything.
 import cli
 import io
+import system
 import ./listing
 import ./parser
 import ./route { Route, TooLong }
@@ -35,8 +36,11 @@ fn read_source(file: cli.File?) -> Text {
 
 fn source_name(file: cli.File?) -> Str { file?.text() else "<stdin>" }
 
+// A message may quote the song or its file's name, and print_error alone lets color codes through.
+fn print_message(message: Str) { io.print_error("{system.unquoted_line(message)}") }
+
 fn print_at(file: cli.File?, place: Place, message: Str) {
-  io.print_error("{source_name(file)}:{place.line}:{place.column}: {message}")
+  print_message("{source_name(file)}:{place.line}:{place.column}: {message}")
 }
 
 // Returns the exit code.
@@ -105,7 +109,7 @@ fn main() -> u8 {
       Mistake(found) => print_at(file, found.place, "error: {found.message}")
       TooLong(_) => {
         reason = "the song takes more than {options.max_steps.with_commas()} steps"
-        io.print_error(
+        print_message(
           "{source_name(file)}: error: {reason}, so it counts as endless (see --max-steps)"
         )
       }
