@@ -5,6 +5,14 @@
   take it. The spec says that after a jump back repeated passages are sung just once unless the song
   asks otherwise, and makes no exception, so here it is sung once. `(always)` on the repeat, or
   `with repeats` on the jump, asks for it.
+- **Should the limit on steps bound the time too?** An ending or an exit that singers pass without
+  taking isn't a step, so a song within the limit can be slow. One repeat with 20,000 endings takes
+  seconds, and a 15 KB song with 1,000 repeats and 1,000 exits inside a repeat of 400,000 passes takes
+  minutes. No choir's song comes near that, but it would matter if strangers could submit songs.
+  Counting those as steps would be the alternative.
+- **Should more slips be refused?** `verses 2` and `D. C.` without parentheses are each sung as two
+  bars, and `Intro #1 #2` is one bar and a comment. Refusing them would rule out some names and
+  comments that are allowed today.
 
 ## Rules that must always hold
 1. Bars come out in the order that a choir would sing them, each with its verse and that verse's

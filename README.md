@@ -57,13 +57,14 @@ verse 1  B
 ```
 
 The exit code is 0 if every bar is sung, 1 if some bar never is, 2 if the song is refused or can't be
-read (no bars are printed then), and 3 if the output couldn't be written.
+read (no bars are printed then), and 3 if standard output couldn't be written. If standard error
+can't be, the reports are lost and the exit code stays the same.
 
 ## The notation
 
 | Write | For |
 |-|-|
-| `A1`, `12`, `Intro` | A bar. Each has its own name, made of letters, digits and `_ - . ' #`. |
+| `A1`, `12`, `Intro` | A bar. Each has its own name, made of letters, digits and `_ - . ' #`. It can't begin with `#`. |
 | `A "la"`, `A "one" "two"` | Its words: one text for all verses, or one for each. `\"` is a quote, and `\\` a backslash. |
 | `(verses 3)` | The number of verses, at the very start. The default is 1. |
 | `\|: A B :\|`, `\|: A B :\|x3` | A repeat. With no count, it has two passes, or as many as its highest ending. |
@@ -74,7 +75,7 @@ read (no bars are printed then), and 3 if the output couldn't be written.
 | `(D.S. al coda)`, `(D.C. al fine)` | A jump after which singers leave at `(to coda)` or stop at `(fine)`. |
 | `(D.C. with repeats)`, `(D.S. al coda with repeats)` | A jump after which repeats are taken again. |
 | `(coda)` | The start of the coda, which runs to the end of the song. |
-| `\|`, `# text` | A plain barline, and a comment. Both are ignored. |
+| `\|`, `# text` | A plain barline, and a comment. Both are ignored. Leave a space between a name and its comment. |
 
 - **Repeats can nest,** and an ending belongs to the innermost. If a repeat has endings, each pass
   needs exactly one, which may be empty, as in `[2.]`.
@@ -106,12 +107,14 @@ ending* is any but the one for its repeat's last pass.
 - After a jump that doesn't say `with repeats`, and until the next jump, singers never go back for a
   repeat, and sing no bar of an earlier ending, unless the repeat says `(always)`. If no repeat says
   so, no bar is sung twice in that stretch, or twice within a coda that follows it.
-- From the start, a jump's target or the start of the coda, up to the next jump, the end or a mark
-  for the exit that's taken, no bar is left out unless it's in an earlier ending.
+- From the start, a jump's target or the start of the coda, up to the next jump or the end, no bar
+  is left out unless it's in an earlier ending. If singers leave at an exit, this only covers the bars
+  before the song's first mark for that exit.
 - If such a stretch has no exit taken, and holds the whole of a repeat that the song asks for, each
   bar of that repeat that's in no ending is sung at least once for each pass.
 
-src/harms.stet words the last four apart from the rules, so that they check the rules too.
+src/harms.stet words the last four apart from the rules, so that they check the rules too. Only
+where a stretch stops is taken from the rules.
 
 **Proved of the output:**
 
@@ -119,23 +122,27 @@ src/harms.stet words the last four apart from the rules, so that they check the 
   number and words. The coda follows once, in the last verse. Nothing else is printed but cues, and
   those only with `--cues`.
 - A song that's refused for its notation, a loop or its length prints no bars.
-- Unless output was lost, which gives exit code 3, there's one report for each bar off the route, in
-  written order and with that bar's place, and none for any other. The exit code is 1 if there's a
-  report, and otherwise 0.
+- Unless standard output was lost, which gives exit code 3, one report is made for each bar off the
+  route, in written order and with that bar's place, and none for any other. The exit code is 1 if
+  there's a report, and otherwise 0. Printing a report is only tested.
 - The reason that's chosen for a bar fits where it is: in an earlier ending, past a jump that asks
   for an exit, or in a coda that isn't entered.
 
 **Also proved:** the repeats and endings of a song that has been read nest properly, and no jump
-lands in an ending. Reading a song, working out its route and finding its unsung bars always come to
-an end, the second by way of the limit on steps. Nothing is proved about how long they take, or that
-the command never panics: indexes and sums that aren't proved safe are checked as it runs.
+lands in an ending. Reading a song's notation, working out its route and finding its unsung bars
+always come to an end, the second by way of the limit on steps. Nothing is proved about how long they
+take, and the limit doesn't bound that: a song with thousands of endings or exits can take minutes.
+Nor is it proved that the command never panics: indexes and sums that aren't proved safe are checked
+as it runs.
 
 **Only tested:**
 
-- That the notation is read as this page says, which songs are refused for a mistake, and the line
-  and column that a bar or a mistake is given.
-- The wording of cues, reports and errors, including that a report shows its bar's name and the
-  chosen reason. So is the rest of that reason: that the ending is taken on no pass at all.
+- That the notation is read as this page says, such as how many passes a repeat has and which sign a
+  jump goes to.
+- Which songs are refused for a mistake, which mistake is reported, and the line and column that a
+  bar or a mistake is given.
+- The wording of cues, reports and errors, including that a report shows its bar's place and name and
+  the chosen reason. So is the rest of that reason: that the ending is taken on no pass at all.
 - The widths of the columns, the options, reading the input, and exit code 2.
 
 Besides examples, the tests compare both outputs and the exit code with a separate model's, on over
