@@ -1,34 +1,29 @@
 # Notes
 
 ## Open questions about the spec
-- **Is a repeat taken if singers first meet it after a jump, as in a coda?** Many musicians would
-  take it. The spec says that after a jump back repeated passages are sung just once unless the song
-  asks otherwise, and makes no exception, so here it is sung once. `(always)` on the repeat, or
-  `with repeats` on the jump, asks for it.
-- **Should the limit on steps bound the time too?** An ending or an exit that singers pass without
-  taking isn't a step, so a song within the limit can be slow. One repeat with 20,000 endings takes
-  seconds, and a 15 KB song with 1,000 repeats and 1,000 exits inside a repeat of 400,000 passes takes
-  minutes. No choir's song comes near that, but it would matter if strangers could submit songs.
-  Counting those as steps would be the alternative.
-- **Should more slips be refused?** `verses 2` and `D. C.` without parentheses are each sung as two
-  bars, and `Intro #1 #2` is one bar and a comment. Refusing them would rule out some names and
-  comments that are allowed today.
+- **Which message does a song get if one verse loops and the song is also over the limit on steps?**
+  The ticket on passages doesn't say. Here a song with a passage is worked out a verse at a time, and
+  whichever is met first is reported. So a loop in verse 3 isn't named if verses 1 and 2 use up the
+  limit. The limit is for the whole song, so its message names no verse.
 
 ## Rules that must always hold
 1. Bars come out in the order that a choir would sing them, each with its verse and that verse's
    words.
-2. Nobody leaves for the coda before the jump that sends them there.
-3. After a jump back, a repeated passage is sung once, with its last ending, unless the song asks
-   otherwise.
-4. Every bar that is never sung is reported with its place in the source, and no sung bar is.
-5. The command always finishes. A song that would go on forever is refused before any bar is
-   printed.
+2. Nobody leaves for the coda before a jump, taken in that same verse, that sends them there. Only
+   the last verse sings the coda, and only if that verse itself leaves for it.
+3. After a jump back, a repeat is sung once, with its last ending, unless the song asks otherwise.
+   That includes a repeat that singers first meet after the jump.
+4. Every bar that no verse sings is reported once, with its place in the source, and no sung bar is.
+5. The command always finishes. A song in which any verse would go on forever is refused before any
+   bar is printed.
+6. Each verse takes the route that it would if its own passages were written without braces and all
+   others were rubbed out. No verse ever sings a bar of a passage that doesn't name it.
 
 ## Other rules that a user would notice
 - Only a song's first mistake is reported, as `FILE:LINE:COLUMN: error: …`. A mistake that
-  takes the whole song to see, such as a repeat that's never closed, a pass with no ending or words
-  for the wrong number of verses, is looked for after all the others, and an endless loop after
-  those. A file that isn't UTF-8 is refused before any of it is read as a song.
+  takes the whole song to see, such as a repeat or a passage that's never closed, a pass with no
+  ending or words for the wrong number of verses, is looked for after all the others, and an endless
+  loop after those. A file that isn't UTF-8 is refused before any of it is read as a song.
 - Columns count characters, and a line ends with LF, CR LF or CR.
 - A song is UTF-8, and needs at least one bar.
 - So that a misplaced or misspelled sign isn't quietly sung as a bar, these are refused:
@@ -38,6 +33,9 @@
     line
   - more passes after an ending's dot, as in `[2.3.` or `[2. - 4.`. If that was meant as a bar, a `|`
     before it says so.
+  - more verses after a passage's dot, in the same way, as in `{1.2.` or `{2. - last.`
+- A passage that holds only part of a repeat is refused at its `{`. A `(segno)`, a `(coda)` or another
+  `{` inside a passage is refused where it stands, even if the passage is never closed.
 - Capitals and commas make no difference in a direction, and a space can stand for a dot. `(segno)`
   is the same as `(segno 1)`.
 - Words stay on one line, and can't hold tabs, other control characters or text-direction marks.
@@ -45,8 +43,12 @@
 - A bar has the same words on every pass within a verse. A bar in the coda has one set of words.
 - A song has at most one coda. `(to coda)` and `(fine)` come before it, and may be written more than
   once: singers leave at the first that they're allowed to.
-- `(to coda)` without a `(coda)` is refused, and so is `(fine)` without an `al fine` jump. A coda that
-  no jump leads to isn't refused, and its bars are reported as never sung.
+- `(to coda)` without a `(coda)` is refused, and so is `(fine)` without an `al fine` jump anywhere
+  in the song, whichever verses take it. A coda that no verse leaves for isn't refused, and its bars
+  are reported with `no jump leads to the coda`.
 - An ending for a pass beyond its repeat's count is allowed, and its bars are reported as never sung.
 - A jump to a sign inside a repeat begins on the repeat's first pass if the repeat is to be taken.
 - With several jumps, the latest one decides whether repeats are taken and which exit is open.
+- Skipping an empty passage is a step too. A passage in an ending that isn't taken is never come to,
+  so it has no step and no cue.
+- An ending or an exit that isn't taken is no step, and the limit on steps needn't bound the time.
