@@ -1,0 +1,40 @@
+// The verses that a passage is for. They're kept as ranges, since a song may have any number.
+import ./song { Count, PassRange }
+
+// The set has the verses from `first` to `last`, and `earlier` verses before them.
+data Run { first: Count, last: Count, earlier: Int }
+
+pub type VerseSet { runs: List<Run> }  // In rising order, and none overlap.
+
+// The ranges may overlap, and come in any order.
+pub fn VerseSet.new(ranges: [PassRange]) -> VerseSet {
+  require every range in ranges { range.first <= range.last }
+
+  var set = VerseSet { runs: [] }
+  for range in ranges.sorted_by(range => range.first) { set.extend_to(range) }
+  set
+}
+
+// Adds the part of the range that's above all the verses so far.
+fn VerseSet.extend_to(edit self, range: PassRange) {
+  highest = @runs.last()?.last else 0
+  if range.last <= highest { return }
+  @runs.push(Run { first: max(range.first, highest + 1), last: range.last, earlier: @count() })
+}
+
+// The last run that begins at or before this verse.
+fn VerseSet.run_for(self, verse: Count) -> Run? {
+  @runs.get(@runs.partition_point(run => run.first <= verse) - 1)
+}
+
+pub fn VerseSet.has(self, verse: Count) -> Bool {
+  @run_for(verse) is some(run) and verse <= run.last
+}
+
+// How many of the verses from 1 to this one are in the set.
+pub fn VerseSet.count_up_to(self, verse: Count) -> Int {
+  run = @run_for(verse) else return 0
+  run.earlier + (min(verse, run.last) - run.first + 1)
+}
+
+pub fn VerseSet.count(self) -> Int { @count_up_to(Int.max_value()) }
