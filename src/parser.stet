@@ -2,12 +2,16 @@
 part proofs/parser
 
 import ./song {
-  Bar, Count, Ending, Exit, Item, Jump, Mistake, PassRange, Place, Repeat, Song, mistake,
+  Bar, Count, Ending, Exit, Item, Jump, Mistake, PassRange, Passage, Place, Repeat, Song, mistake,
 }
-import ./tokens { JumpWords, Symbol, Token }
+import ./tokens { JumpWords, Symbol, Token, Verse, VerseRange }
+import ./verse_set { VerseSet }
 
 // An ending whose ] is still to come.
 type OpenEnding { place: Place, at: Size }
+
+// A passage whose } is still to come.
+type OpenPassage { place: Place, start: Size, verses: VerseSet }
 
 // A repeat while it's being read. It has an `end` once its closing sign has been found.
 type Draft {
@@ -27,6 +31,8 @@ type Parser {
   open_repeats: List<Size> = [],     // The innermost is last.
   segnos: Map<Count, Size> = Map(),  // The position of each sign, by its number.
   jumps: List<Jump> = [],
+  passages: List<Passage> = [],
+  unclosed: OpenPassage? = none,
   exits: List<(Exit, Place)> = [],
   coda_at: Size? = none,
   bar_places: Map<Text, Place> = Map(),
@@ -60,7 +66,7 @@ pub fn parse(source: Str) -> Song {
 
 fn Parser.add(edit self, token: Token) {
   place = token.place
-  if @is_between_endings() and token.symbol is not :ending_start(_) | :repeat_end {
+  if @is_between_endings() and token.symbol is not :ending_start(_) | :repeat_end | :passage_end {
     fail mistake(place, "only another ending or :| can come after an ending")
   }
 
@@ -73,6 +79,8 @@ fn Parser.add(edit self, token: Token) {
     :times(count) => @set_times(count, place)
     :ending_start(passes) => @open_ending(passes, place)
     :ending_end => @close_ending(place)
+    :passage_start(ranges) => @open_passage(ranges, place)
+    :passage_end => @close_passage(place)
     :always => @set_always(place)
     :segno(number) => @add_segno(number, place)
     :jump(words) => @add_jump(words, place)
@@ -123,6 +131,7 @@ fn Parser.open_repeat(edit self, place: Place) {
 
 fn Parser.close_repeat(edit self, place: Place) {
   repeat = @open_repeats.last() else fail mistake(place, "this :| has no |: before it")
+  @expect_in_same_passage(repeat)
   @repeats[repeat].expect_no_open_ending()
   _ = @open_repeats.pop()
   @repeats[repeat].end = @items.size
@@ -154,6 +163,7 @@ fn Parser.open_ending(edit self, passes: [PassRange], place: Place) {
   repeat = @open_repeats.last()
     else fail mistake(place, "an ending has to be inside its repeat, before the :|")
 
+  @expect_in_same_passage(repeat)
   edit draft = @repeats[repeat]
   draft.expect_no_open_ending()
   for range in passes { draft.add_passes(range, place) }
@@ -163,6 +173,7 @@ fn Parser.open_ending(edit self, passes: [PassRange], place: Place) {
 
 fn Parser.close_ending(edit self, place: Place) {
   repeat = @open_repeats.last() else fail mistake(place, "this ] has no [ before it")
+  @expect_in_same_passage(repeat)
   open = @repeats[repeat].open_ending.take()
     else fail mistake(place, "this ] has no [ before it in the same repeat")
 
@@ -173,7 +184,76 @@ fn Parser.close_ending(edit self, place: Place) {
 
 fn Parser.is_between_endings(self) -> Bool { @previous is some(:ending_end) }
 
+fn Parser.open_passage(edit self, ranges: [VerseRange], place: Place) {
+  @expect_no_open_passage("another passage", place)
+  if @coda_at is not none {
+    fail mistake(place, "the coda is only sung in the last verse, so it can't have a passage")
+  }
+
+  verses = VerseSet(ranges.map(range => to_numbers(range, @verses else 1, place)))
+  @unclosed = OpenPassage { place, start: @items.size, verses }
+  @items.push(:passage_start(@passages.size))
+}
+
+fn to_numbers(range: VerseRange, verses: Count, place: Place) -> PassRange {
+  first = to_number(range.from, verses, place)
+  last = to_number(range.to, verses, place)
+  if last < first {
+    fail mistake(place, "the verses {first}-{last} run backward")
+  }
+
+  PassRange { first, last }
+}
+
+fn to_number(verse: Verse, verses: Count, place: Place) -> Count {
+  :number(number) = verse else return verses
+  if number > verses {
+    fail mistake(place, "there is no verse {number}: the song has {verses}")
+  }
+
+  number
+}
+
+fn Parser.close_passage(edit self, place: Place) {
+  open = @unclosed else fail mistake(place, "unexpected character '}'")
+  if @open_repeats.last() is some(repeat) and @repeats[repeat].start > open.start {
+    fail open.splits_a_repeat()
+  }
+
+  @passages.push(Passage {
+    place: open.place,
+    start: open.start,
+    end: @items.size,
+    verses: open.verses,
+  })
+
+  @items.push(:passage_end)
+  @unclosed = none
+}
+
+// A repeat's endings and closing sign can only be in a passage if its opening sign is.
+fn Parser.expect_in_same_passage(self, repeat: Size) {
+  if @unclosed is some(open) and @repeats[repeat].start <= open.start {
+    fail open.splits_a_repeat()
+  }
+}
+
+fn OpenPassage.splits_a_repeat(self) -> Mistake {
+  mistake(@place, "this passage holds only part of a repeat: its } is missing or misplaced")
+}
+
+fn Parser.expect_no_open_passage(self, found: Str, place: Place) {
+  if @unclosed is some(open) {
+    fail mistake(
+      place,
+      "the passage on line {open.place.line} is still open, and can't hold {found}",
+    )
+  }
+}
+
 fn Parser.add_segno(edit self, number: Count, place: Place) {
+  @expect_no_open_passage("a segno", place)
+
   // A jump into an ending could land in one that mustn't be sung after a jump.
   if @open_repeats.any(repeat => @repeats[repeat].open_ending is not none) {
     fail mistake(
@@ -225,6 +305,7 @@ fn Parser.add_exit(edit self, exit: Exit, place: Place) {
 fn Parser.start_coda(edit self, place: Place) {
   if @coda_at is not none { fail mistake(place, "the song already has a coda") }
   if not @open_repeats.is_empty() { fail mistake(place, "the coda can't begin inside a repeat") }
+  @expect_no_open_passage("the coda", place)
   @coda_at = @items.size
 }
 
@@ -295,12 +376,16 @@ fn Parser.finish(take self) -> Song {
 
   // These take the whole song to see. All are collected, so that the first written is reported.
   verses = @verses else 1
-  mistakes = @exit_mistakes()
+  var mistakes = @exit_mistakes()
     + @items.filter_map(item => words_mistake(item, verses))
     + @repeats.filter_map(repeat_mistake)
+  if @unclosed is some(open) {
+    mistakes.push(mistake(open.place, "this passage has no } to close it"))
+  }
+
   if mistakes.min_by(found => (found.place.line, found.place.column)) is some(first) { fail first }
 
   repeats = @repeats.map(draft => draft.finish())
   coda_at = @coda_at else @items.size
-  Song(verses, @items, repeats, @jumps, coda_at)
+  Song(verses, @items, repeats, @jumps, @passages, coda_at)
 }

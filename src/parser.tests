@@ -47,19 +47,21 @@ test "of two mistakes that take the whole song to see, the first is reported" {
 }
 
 // Each line has one mistake, whatever lines are around it. An @ stands for a new bar.
-table Fault    | line: Str             | takes_whole_song: Bool {
-  stray        | "@ ?"                 | false
-  unknown      | "@ (Slowly)"          | false
-  same_name    | "@ @"                 | false
-  stray_count  | "@ x3"                | false
-  same_pass    | "|: @ [1.] [1-2.] :|" | false
-  covered_pass | "|: @ [2.] [1-2.] :|" | false
-  open_ending  | "|: @ [1. :|"         | false
-  open_repeat  | "|: @"                | true
-  missing_pass | "|: @ [1.] :|"        | true
-  extra_words  | "@ \"a\" \"b\""       | true
-  idle_fine    | "@ (fine)"            | true
-  missing_coda | "@ (to coda)"         | true
+table Fault     | line: Str             | takes_whole_song: Bool {
+  stray         | "@ ?"                 | false
+  unknown       | "@ (Slowly)"          | false
+  same_name     | "@ @"                 | false
+  stray_count   | "@ x3"                | false
+  same_pass     | "|: @ [1.] [1-2.] :|" | false
+  covered_pass  | "|: @ [2.] [1-2.] :|" | false
+  open_ending   | "|: @ [1. :|"         | false
+  no_such_verse | "\{2. @}"             | false
+  split_repeat  | "|: \{1. @ :|}"       | false
+  open_repeat   | "|: @"                | true
+  missing_pass  | "|: @ [1.] :|"        | true
+  extra_words   | "@ \"a\" \"b\""       | true
+  idle_fine     | "@ (fine)"            | true
+  missing_coda  | "@ (to coda)"         | true
 }
 
 test "of any mistakes, the first is reported, but those that take the whole song come last" {
@@ -185,4 +187,81 @@ test "mistakes in codas and exits" {
     == "1:27: the coda is only sung in the last verse, so its bars have one set of words"
   expect refusal("A (D.C. al segno)") == "1:3: unknown direction (D.C. al segno)"
   expect refusal("A Fine") == "1:3: Fine can't name a bar, and a direction goes in parentheses"
+}
+
+// Returns the verses that a passage with this heading is for, in a song of five.
+fn verses_named(heading: Str) -> List<Count> {
+  passage = parse("(verses 5) \{{heading}. A}").passages[0]
+  verses: List<Count> = [1, 2, 3, 4, 5]
+  verses.filter(verse => passage.verses.has(verse))
+}
+
+test "a passage names its verses as an ending names its passes, or by last" {
+  expect verses_named("2") == [2]
+  expect verses_named(each("last", "LAST", " laSt ", "last-last", "last-5", "5, last")) == [5]
+  expect verses_named(each("1, 3-last", "4 - Last,1,3-4,1")) == [1, 3, 4, 5]
+}
+
+test "mistakes in a passage's verses" {
+  expect refusal(`(verses 2) {3. A}`) == "1:12: there is no verse 3: the song has 2"
+  expect refusal(`(verses 2) {3-last. A}`) == "1:12: there is no verse 3: the song has 2"
+  expect refusal(`A {1-2. B} ?`) == "1:3: there is no verse 2: the song has 1"
+  expect refusal(`(verses 3) {last-2. A}`) == "1:12: the verses 3-2 run backward"
+  expect refusal(`{0. A}`) == "1:1: verses and passes are counted from 1"
+  expect refusal(`{1,. A}`) == "1:1: expected a number, but found ''"
+  expect refusal(`{1 last. A}`) == "1:1: expected a number, but found '1 last'"
+  expect refusal(each(`{1 A}`, `{B}`, `{first. A}`, "\{\n1. A}"))
+    == `1:1: a passage begins with its verses and a dot, as in {1. or {1, 3-last.`
+}
+
+test "verses with a dot after each aren't sung as a bar" {
+  verses = each("1.2.", "1. 2.", "1.-3.", "1. - last.", "1.Last.", "last. 1.", "1. 2-last.")
+  expect refusal("(verses 3) \{{verses} A}")
+    == `1:12: a passage's verses take just one dot, as in {1, 2. or {1-3.`
+}
+
+test "a bar's name can resemble verses" {
+  expect bars(`{1. last} {1. 2} {1. | 3.} {1. last2.} |: [1. Last.] [2.] :|`).map(bar => bar.name)
+    == ["last", "2", "3.", "last2.", "Last."]
+}
+
+test "a passage can stand where a bar can, and hold whole repeats, jumps and exits" {
+  source = each(
+    `A {1.}{last.}`,
+    `|: {1. A} [1. {1. B}] [2. {1. |: C [1.] [2. D] :|x2 (always)}] :|`,
+    `(segno) {1. A (fine) (to coda) (D.S.) (D.C. al fine)} (coda)`,
+  )
+  expect refusal(source) == "accepted"
+}
+
+test "mistakes in where a passage is, and what it holds" {
+  still_open = "the passage on line 1 is still open, and can't hold"
+  expect refusal(`A {1. B`) == "1:3: this passage has no } to close it"
+  expect refusal(`{1. A {1. B}}`) == "1:7: {still_open} another passage"
+  expect refusal(`{1. |: (segno) A :|}`) == "1:8: {still_open} a segno"
+  expect refusal(`{1. A (coda)}`) == "1:7: {still_open} the coda"
+  expect refusal(`A (coda) {1. Z}`)
+    == "1:10: the coda is only sung in the last verse, so it can't have a passage"
+  expect refusal(`|: A {1. (D.C.)} :|`)
+    == "1:10: a jump can't be inside a repeat: put it after the :|"
+  expect refusal(`{1. (verses 2) A}`) == "1:5: the number of verses has to come first"
+  expect refusal(each(`A {1. "la"}`, `{1. A}"la"`))
+    == "1:7: words have to come right after their bar"
+  expect refusal(each(`|: A :| {1. x3}`, `{1. |: A :|}x3`)) == "1:13: x3 has to come right after :|"
+  expect refusal(`|: [1. A] {1. [2. B]} :|`)
+    == "1:11: only another ending or :| can come after an ending"
+  expect refusal("{each("A", "|: [1. A]", `{1. A}`)}\n}") == "2:1: unexpected character '}'"
+}
+
+test "a passage can't hold only part of a repeat" {
+  (before, rest) = each(
+    ("", "|: A } :|"),
+    ("", "|: A [1.] [2.] } :|"),
+    ("|: A", ":| }"),
+    ("|: A", ":| |: B } :|"),
+    ("|: A", "[1. B] [2. C] } :|"),
+    ("|: A [1.", "B ] [2. C } ] :|"),
+  )
+  expect refusal("{before}\n\{1. {rest}")
+    == "2:1: this passage holds only part of a repeat: its } is missing or misplaced"
 }

@@ -133,6 +133,7 @@ fn advance(song: Song, edit at: Size, edit passes: Passes) -> Step? {
       none
     }
     :exit(exit) => if passes.allow_exit(song, exit, here) { :leave(exit) } else { none }
+    :passage_start(_) | :passage_end => none
     :repeat_end(repeat) => {
       pass = passes.current(song, repeat)
       if pass < song.repeats[repeat].passes {

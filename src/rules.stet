@@ -92,6 +92,7 @@ pub spec fn step_at(song: Song, after: Jump?, steps: [Step], at: Size) -> Step? 
     :exit(exit) => if after?.until == exit and is_last_time(song, after, steps, at) {
       return :leave(exit)
     }
+    :passage_start(_) | :passage_end => {}
     :repeat_end(index) => {
       pass = current_pass(song, after, steps, index)
       if pass < song.repeats[index].passes { return :go_back(index, pass + 1) }

@@ -1,4 +1,5 @@
 // A song as it's written, and the mistakes that it can have.
+import ./verse_set { VerseSet }
 
 // Both count from 1, and the column counts characters.
 pub data Place { line: Int, column: Int }
@@ -21,7 +22,7 @@ pub fn Bar.words_in(self, verse: Count) -> Str {
   }
 }
 
-// The passage from position `start` up to its closing sign at position `end`. One that
+// The music from position `start` up to its closing sign at position `end`. One that
 // `is_always` taken is repeated even after a jump.
 pub data Repeat { start: Size, end: Size, passes: Count, is_always: Bool }
 
@@ -41,7 +42,18 @@ pub table Exit | mark: Str {
   fine         | "(fine)"
 }
 
-pub type Item = bar(Bar) | ending(Ending) | exit(Exit) | repeat_end(repeat: Size)
+// Only these verses sing what's between the braces at positions `start` and `end`.
+pub data Passage { place: Place, start: Size, end: Size, verses: VerseSet }
+
+// A `passage` is an index into the song's passages. Its closing brace takes up a position, which
+// tells a jump that's last in the passage from one that comes just after it.
+pub type Item =
+  | bar(Bar)
+  | ending(Ending)
+  | exit(Exit)
+  | repeat_end(repeat: Size)
+  | passage_start(passage: Size)
+  | passage_end
 
 // Singers who reach position `at` go back to `target`. A jump is never inside a repeat. With
 // `until`, as in "al coda", they leave at that exit. Without it, they sing on past the jump.
@@ -53,6 +65,7 @@ pub type Song {
   pub readonly items: List<Item>,
   pub readonly repeats: List<Repeat>,
   pub readonly jumps: List<Jump>,
+  pub readonly passages: List<Passage>,
   pub readonly coda_at: Size,
 } where coda_at <= items.size, every jump in jumps { jump.at <= coda_at }
   claim signs_match(@items, @repeats)
@@ -70,6 +83,7 @@ pub fn Song.new(
   take items: List<Item>,
   take repeats: List<Repeat>,
   take jumps: List<Jump>,
+  take passages: List<Passage>,
   coda_at: Size,
 ) -> Song {
   proved require coda_at <= items.size, every jump in jumps { jump.at <= coda_at }
@@ -84,7 +98,7 @@ pub fn Song.new(
   proved require is_outside_repeats(repeats, coda_at)
   proved require has_no_exit_from(items, coda_at)
 
-  Song { verses, items, repeats, jumps, coda_at }
+  Song { verses, items, repeats, jumps, passages, coda_at }
 }
 
 // There's an ending at position `sign`, and position `at` is inside it.

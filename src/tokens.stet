@@ -4,22 +4,29 @@ import unicode
 import ./song { Count, Exit, PassRange, Place, mistake }
 
 pub type Symbol =
-  | name(Text)                     // A1
-  | words(Text)                    // "la la"
-  | verses(Count)                  // (verses 3)
-  | repeat_start                   // |:
-  | repeat_end                     // :|
-  | times(Count)                   // x3
-  | ending_start(List<PassRange>)  // [1, 3-5.
-  | ending_end                     // ]
-  | always                         // (always)
-  | segno(number: Count)           // (segno 2)
-  | jump(JumpWords)                // (D.S. 2 al coda with repeats)
-  | exit(Exit)                     // (to coda) or (fine)
-  | coda                           // (coda)
+  | name(Text)                       // A1
+  | words(Text)                      // "la la"
+  | verses(Count)                    // (verses 3)
+  | repeat_start                     // |:
+  | repeat_end                       // :|
+  | times(Count)                     // x3
+  | ending_start(List<PassRange>)    // [1, 3-5.
+  | ending_end                       // ]
+  | passage_start(List<VerseRange>)  // {1, 3-last.
+  | passage_end                      // }
+  | always                           // (always)
+  | segno(number: Count)             // (segno 2)
+  | jump(JumpWords)                  // (D.S. 2 al coda with repeats)
+  | exit(Exit)                       // (to coda) or (fine)
+  | coda                             // (coda)
 
 // A jump with no `segno` goes to the beginning.
 pub data JumpWords { segno: Count?, until: Exit?, with_repeats: Bool }
+
+pub type Verse = number(Count) | last
+
+// Only the parser knows which verse is the last, so this may still run backward.
+pub data VerseRange { from: Verse, to: Verse }
 
 pub data Token { symbol: Symbol, place: Place }
 
@@ -74,6 +81,8 @@ fn read_symbol(edit input: Scanner, place: Place) -> Symbol? {
   if input.eat("\"") { return :words(read_words(edit input, place)) }
   if input.eat("[") { return :ending_start(read_passes(edit input, place)) }
   if input.eat("]") { return :ending_end }
+  if input.eat("\{") { return :passage_start(read_verses(edit input, place)) }
+  if input.eat("}") { return :passage_end }
   if input.eat("(") { return read_direction(edit input, place) }
 
   read_word(edit input, place)
@@ -145,7 +154,7 @@ fn read_passes(edit input: Scanner, place: Place) -> List<PassRange> {
     fail mistake(place, "an ending begins with its passes and a dot, as in [1. or [1, 3-5.")
   }
 
-  if is_like_more_passes(input.rest) {
+  if is_like_more_numbers(input.rest, is_number) {
     fail mistake(place, "an ending's passes take just one dot, as in [1, 2. or [1-3.")
   }
 
@@ -161,15 +170,39 @@ fn read_passes(edit input: Scanner, place: Place) -> List<PassRange> {
   })
 }
 
+const in_verses = ascii_set("0123456789,- \tlastLAST")
+
+fn read_verses(edit input: Scanner, place: Place) -> List<VerseRange> {
+  written = input.eat_while(in_verses)
+  if not input.eat(".") {
+    fail mistake(place, `a passage begins with its verses and a dot, as in {1. or {1, 3-last.`)
+  }
+
+  if is_like_more_numbers(input.rest, word => is_number(word) or is_last(word)) {
+    fail mistake(place, `a passage's verses take just one dot, as in {1, 2. or {1-3.`)
+  }
+
+  written.split(',').map(part => {
+    (from, to) = part.cut('-')
+    VerseRange { from: to_verse(from.trim(), place), to: to_verse((to else from).trim(), place) }
+  })
+}
+
+fn is_last(word: Str) -> Bool { word.equals_no_case_ascii("last") }
+
+fn to_verse(word: Str, place: Place) -> Verse {
+  if is_last(word) { :last } else { :number(to_count(word, place)) }
+}
+
 // Printed music has a dot after each pass, as in 2.3. or 2. - 4., which mustn't become a bar. After
 // a space, a name such as 8.a or 1.2 is still a bar.
-fn is_like_more_passes(after_dot: Str) -> Bool {
+fn is_like_more_numbers(after_dot: Str, is_one: fn(Str) -> Bool) -> Bool {
   var ahead = scan.new(after_dot)
   is_spaced = ahead.peek() is some(first) and first.is_space()
   _ = ahead.eat_chars_while(c => c.is_space() or c == '-')
-  if ahead.eat_chars_while(c => c.is_digit() or c == '-').is_empty() or not ahead.eat(".") {
-    return false
-  }
+  range = ahead.eat_chars_while(c => is_in_name(c) and c != '.')
+  if range.is_empty() or not ahead.eat(".") { return false }
+  if not range.split('-').all(word => word.is_empty() or is_one(word)) { return false }
 
   rest_of_name = ahead.eat_chars_while(is_in_name)
   not is_spaced or rest_of_name.is_empty() or rest_of_name.ends_with(".")
