@@ -4,7 +4,10 @@ part proofs/harms
 
 import ./route { Leg, Route, Step }
 import ./rules
-import ./song { Exit, Jump, Repeat, Song, is_in_ending, is_outside_endings, is_outside_repeats }
+import ./song {
+  Count, Exit, Jump, Repeat, Song, is_in_ending, is_outside_endings, is_outside_repeats,
+  is_rubbed_out,
+}
 
 // Singers stay before position `limit`, and only leave at the exit that their jump asks for.
 pub spec fn stays_before(leg: Leg, limit: Int) -> Bool {
@@ -13,6 +16,15 @@ pub spec fn stays_before(leg: Leg, limit: Int) -> Bool {
       :bar(at) => at < limit
       :leave(exit) => leg.after is some(jump) and jump.until == exit
       else => true
+    }
+  }
+}
+
+// A verse begins with no jump behind it, and takes none from a passage that doesn't name it.
+pub spec fn takes_own_jumps(song: Song, verse: Count, legs: [Leg]) -> Bool {
+  legs.first() is some(first) and first.after is none and every leg in legs {
+    if leg.after is some(jump) {
+      song.jumps.has(jump) and not is_rubbed_out(song, verse, jump.at)
     }
   }
 }
@@ -84,21 +96,30 @@ pub spec fn is_in_earlier_ending(song: Song, at: Size) -> Bool {
 }
 
 // Singers who go by this position have to sing a bar there.
-pub spec fn is_due(song: Song, at: Size) -> Bool {
-  song.items.get(at) is some(:bar(_)) and not is_in_earlier_ending(song, at)
+pub spec fn is_due(song: Song, verse: Count, at: Size) -> Bool {
+  song.items.get(at) is some(:bar(_))
+    and not is_in_earlier_ending(song, at)
+    and not is_rubbed_out(song, verse, at)
 }
 
-pub spec fn sings_all_between(song: Song, steps: [Step], from: Size, to: Size) -> Bool {
+pub spec fn sings_all_between(
+  song: Song,
+  verse: Count,
+  steps: [Step],
+  from: Size,
+  to: Size,
+) -> Bool {
   every at in from..to {
-    if is_due(song, at) { steps.has(:bar(at)) }
+    if is_due(song, verse, at) { steps.has(:bar(at)) }
   }
 }
 
 // No bar is left out on the way to position `to`, or to the mark at which singers leave.
-pub spec fn skips_no_bar(song: Song, leg: Leg, from: Size, to: Size) -> Bool {
-  some(:leave(exit)) = leg.steps.last() else return sings_all_between(song, leg.steps, from, to)
+pub spec fn skips_no_bar(song: Song, verse: Count, leg: Leg, from: Size, to: Size) -> Bool {
+  some(:leave(exit)) =
+    leg.steps.last() else return sings_all_between(song, verse, leg.steps, from, to)
   any mark in 0..to {
-    song.items.get(mark) == :exit(exit) and sings_all_between(song, leg.steps, from, mark)
+    song.items.get(mark) == :exit(exit) and sings_all_between(song, verse, leg.steps, from, mark)
   }
 }
 
@@ -110,31 +131,40 @@ spec fn is_owed(leg: Leg, repeat: Repeat, from: Size, to: Size) -> Bool {
     and repeat.end < to
 }
 
-spec fn is_on_every_pass(song: Song, repeat: Repeat, at: Size) -> Bool {
+spec fn is_on_every_pass(song: Song, verse: Count, repeat: Repeat, at: Size) -> Bool {
   repeat.start <= at < repeat.end
     and song.items.get(at) is some(:bar(_))
     and is_outside_endings(song.items, at)
+    and not is_rubbed_out(song, verse, at)
 }
 
 // A repeat's bars are sung once for each pass, or more if another repeat is around them too.
-pub spec fn drops_no_pass(song: Song, leg: Leg, from: Size, to: Size) -> Bool {
+pub spec fn drops_no_pass(song: Song, verse: Count, leg: Leg, from: Size, to: Size) -> Bool {
   every repeat in song.repeats {
     every at in from..to {
-      if is_owed(leg, repeat, from, to) and is_on_every_pass(song, repeat, at) {
+      if is_owed(leg, repeat, from, to) and is_on_every_pass(song, verse, repeat, at) {
         leg.steps.count_of(:bar(at)) >= repeat.passes
       }
     }
   }
 }
 
-pub spec fn is_harmless_leg(song: Song, leg: Leg, from: Size, to: Size) -> Bool {
+pub spec fn is_harmless_leg(song: Song, verse: Count, leg: Leg, from: Size, to: Size) -> Bool {
   avoids_earlier_endings(song, leg)
-    and skips_no_bar(song, leg, from, to)
-    and drops_no_pass(song, leg, from, to)
+    and skips_no_bar(song, verse, leg, from, to)
+    and drops_no_pass(song, verse, leg, from, to)
+}
+
+pub spec fn is_harmless_verse(song: Song, verse: Count, legs: [Leg]) -> Bool {
+  takes_own_jumps(song, verse, legs) and every jumps_taken, leg in legs {
+    to = rules.stop_of(song, verse, jumps_taken)
+    is_harmless_leg(song, verse, leg, leg.after?.target else 0, to)
+  }
 }
 
 pub spec fn is_harmless(song: Song, route: Route) -> Bool {
-  (every jumps_taken, leg in route.legs {
-    is_harmless_leg(song, leg, leg.after?.target else 0, rules.stop_of(song, jumps_taken))
-  }) and if route.coda is some(coda) { is_harmless_leg(song, coda, song.coda_at, song.items.size) }
+  (every verse in 1..=song.verses { is_harmless_verse(song, verse, rules.legs_of(route, verse)) })
+    and if route.coda is some(coda) {
+      is_harmless_leg(song, song.verses, coda, song.coda_at, song.items.size)
+    }
 }

@@ -2,6 +2,7 @@
 import io
 import unicode
 import ./route { Leg, Route, Step }
+import ./rules
 import ./song { Bar, Count, Jump, Song }
 
 // All that's printed for a song: the legs for each verse in turn, and then the coda, once, as part
@@ -18,7 +19,8 @@ spec fn verses_text(layout: Layout, song: Song, route: Route, verses: Int) -> [u
 }
 
 spec fn verse_text(layout: Layout, song: Song, route: Route, verse: Count) -> [u8] {
-  route.legs.flat_map(leg => jump_text(layout, leg, verse) + leg_text(layout, song, leg, verse))
+  rules.legs_of(route, verse)
+    .flat_map(leg => jump_text(layout, leg, verse) + leg_text(layout, song, leg, verse))
 }
 
 spec fn jump_text(layout: Layout, leg: Leg, verse: Count) -> [u8] {
@@ -85,6 +87,7 @@ fn Layout.describe(self, song: Song, step: Step, verse: Count) -> Text {
     :bar(at) => @describe_bar(song.bar_at(at), verse)
     :take_ending(_, pass) => "> ending {pass}"
     :go_back(repeat, pass) => "> repeat: pass {pass} of {song.repeats[repeat].passes}"
+    :skip(passage) => "> skip the passage on line {song.passages[passage].place.line}"
     :leave(:fine) => "> fine"
     :leave(:coda) => if verse == song.verses { "> to the coda" } else { "> to the next verse" }
   }
@@ -111,7 +114,7 @@ fn Layout.print_leg(self, song: Song, leg: Leg, verse: Count) {
 fn Layout.print_verse(self, song: Song, route: Route, verse: Count) {
   claim io.printed() == verse_text(self, song, route, verse)
 
-  for leg in route.legs {
+  for leg in route.legs_in(verse) {
     if @has_cues and leg.after is some(jump) { Stdout.write(@line(verse, describe_jump(jump))) }
     @print_leg(song, leg, verse)
   }

@@ -17,7 +17,7 @@ const exit_output_lost: u8 = 3
 // it reads standard input.
 data Options {
   file: cli.FileOrDash?,
-  cues: Bool,                    // also print each repeat, ending, jump and exit as it's taken
+  cues: Bool,  // also print each repeat, ending, jump, exit and skip as it's taken
   max_steps: Count = 1_000_000,  // refuse a song as endless if it takes more steps than this
 }
 

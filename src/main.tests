@@ -74,6 +74,42 @@ test "cues explain each turn" with scenarios {
   })
 }
 
+test "a skipped passage has a cue, and one that's entered has none" with scenarios {
+  source = "(verses 2)\nA\n(segno)\n|: R [1. S] [2. T] :|\n(to coda)\nU\n"
+    + "\{last. (D.S. al coda)}\n(coda)\nZ\n"
+  with_tool(() => {
+    expect run_command("--cues", input: source) == printed([
+      "verse 1  A",
+      "verse 1  R",
+      "verse 1  > ending 1",
+      "verse 1  S",
+      "verse 1  > repeat: pass 2 of 2",
+      "verse 1  R",
+      "verse 1  > ending 2",
+      "verse 1  T",
+      "verse 1  U",
+      "verse 1  > skip the passage on line 7",
+      "verse 2  A",
+      "verse 2  R",
+      "verse 2  > ending 1",
+      "verse 2  S",
+      "verse 2  > repeat: pass 2 of 2",
+      "verse 2  R",
+      "verse 2  > ending 2",
+      "verse 2  T",
+      "verse 2  U",
+      "verse 2  > jump on line 7: back to the segno, without repeats",
+      "verse 2  R",
+      "verse 2  > ending 2",
+      "verse 2  T",
+      "verse 2  > to the coda",
+      "verse 2  Z",
+    ])
+    expect run_command("--cues", input: "(verses 2)\n\{2.\nA\n}")
+      == printed(["verse 1  > skip the passage on line 2", "verse 2  A"])
+  })
+}
+
 test "unsung bars are reported with their places, beside the sung order" with scenarios {
   with_tool(() => {
     write_file("b.song", "|: A [1. B] [2. C] :|x1 (fine)\n(D.C. al fine) D\n(coda)\n  Z\n")
@@ -92,6 +128,8 @@ test "an endless loop prints no bars" with scenarios {
   with_tool(() => {
     expect run_command("", input: "A (D.C. al fine)")
       == refused("<stdin>:1:3: error: endless loop: {reason}")
+    expect run_command("", input: "(verses 3)\nA \{1. (fine)} B (D.C. al fine)\n")
+      == refused("<stdin>:2:17: error: endless loop: {reason} in verse 2")
   })
 }
 

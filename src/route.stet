@@ -3,19 +3,25 @@ part proofs/route
 
 import ./harms
 import ./rules
-import ./song { Count, Exit, Jump, Repeat, Song, mistake }
+import ./song { Count, Exit, Jump, Mistake, Repeat, Song, mistake }
 
 pub type Step =
   | bar(at: Size)
   | take_ending(at: Size, pass: Count)
   | go_back(repeat: Size, pass: Count)  // This begins that pass.
+  | skip(passage: Size)
   | leave(Exit)
 
 // What's sung from the start of a verse, or from a jump, until the next jump or an exit.
 pub data Leg { after: Jump?, steps: List<Step> }
 
-// Every verse takes the same legs, and only the last goes on to the coda.
-pub data Route { legs: List<Leg>, coda: Leg? }
+// `verses` has the legs of each verse, or in a song with no passages, one list that they all share.
+// Only the last verse goes on to the coda.
+pub data Route { verses: List<List<Leg>>, coda: Leg? }
+
+pub fn Route.legs_in(self, verse: Count) -> [Leg] {
+  if @verses is [shared] { shared } else { @verses[verse - 1] }
+}
 
 // The song takes more steps than it was allowed.
 pub data TooLong {}
@@ -29,11 +35,11 @@ fn Budget.spend(edit self, steps: Count) {
   @left -= steps
 }
 
-// The positions to sing from and up to. `times` is how many verses sing them.
-type Stretch { from: Size, to: Size, after: Jump?, times: Count }
+// The positions to sing from and up to. `times` is how many verses sing them as `verse` does.
+type Stretch { verse: Count, from: Size, to: Size, after: Jump?, times: Count }
 
 spec fn Stretch.gives(self, song: Song, leg: Leg) -> Bool {
-  leg.after == @after and rules.is_leg(song, leg, @from, @to)
+  leg.after == @after and rules.is_leg(song, @verse, leg, @from, @to)
 }
 
 fn is_sung_once(repeat: Repeat, after: Jump?) -> Bool {
@@ -72,7 +78,10 @@ spec fn Passes.are_right(self, song: Song, steps: [Step], at: Int) -> Bool {
 }
 
 fn sing(song: Song, stretch: Stretch, edit budget: Budget) -> Leg {
-  claim if succeeds { rules.is_leg(song, result, stretch.from, stretch.to) }
+  claim if succeeds {
+    rules.is_leg(song, stretch.verse, result, stretch.from, stretch.to)
+  }
+
   claim if succeeds {
     result.after == stretch.after and harms.stays_before(result, stretch.to)
   }
@@ -95,10 +104,17 @@ fn sing(song: Song, stretch: Stretch, edit budget: Budget) -> Leg {
     // Going back is a step, and everything else moves forward.
     decreases (max(budget.left, 0), stretch.to - at)
     invariant passes.after == stretch.after and passes.are_right(song, steps, at)
-    invariant rules.next_step(song, stretch.after, steps, stretch.from, stretch.to)
-      == rules.read_on(song, stretch.after, steps, at, stretch.to)
+    invariant rules.next_step(song, stretch.verse, stretch.after, steps, stretch.from, stretch.to)
+      == rules.read_on(song, stretch.verse, stretch.after, steps, at, stretch.to)
     invariant every done in 0..steps.size {
-      steps[done] == rules.next_step(song, stretch.after, steps[..done], stretch.from, stretch.to)
+      steps[done] == rules.next_step(
+        song,
+        stretch.verse,
+        stretch.after,
+        steps[..done],
+        stretch.from,
+        stretch.to,
+      )
     }
 
     invariant budget.left == old budget.left - steps.size * stretch.times
@@ -106,22 +122,23 @@ fn sing(song: Song, stretch: Stretch, edit budget: Budget) -> Leg {
       if stretch.gives(song, leg) { steps.is_prefix_of(leg.steps) }
     }
 
-    step = advance(song, edit at, edit passes) else continue
+    step = advance(song, stretch.verse, edit at, edit passes) else continue
 
     // The step is the one that's due. Saying so here keeps the proof short.
-    prove step == rules.next_step(song, stretch.after, steps, stretch.from, stretch.to)
+    prove step
+      == rules.next_step(song, stretch.verse, stretch.after, steps, stretch.from, stretch.to)
     budget.spend(stretch.times)
     steps.push(step)
     if step is :leave(_) { break }
   }
 
   // Singers have reached the end of the stretch or have left, so no step is due.
-  prove rules.next_step(song, stretch.after, steps, stretch.from, stretch.to) is none
+  prove rules.next_step(song, stretch.verse, stretch.after, steps, stretch.from, stretch.to) is none
   Leg { after: stretch.after, steps }
 }
 
 // Moves on from the item at `at`, and returns the step that singers take there, if any.
-fn advance(song: Song, edit at: Size, edit passes: Passes) -> Step? {
+fn advance(song: Song, verse: Count, edit at: Size, edit passes: Passes) -> Step? {
   here = at
   at += 1
   match song.items[here] {
@@ -133,7 +150,12 @@ fn advance(song: Song, edit at: Size, edit passes: Passes) -> Step? {
       none
     }
     :exit(exit) => if passes.allow_exit(song, exit, here) { :leave(exit) } else { none }
-    :passage_start(_) | :passage_end => none
+    :passage_start(passage) => {
+      if song.passages[passage].verses.has(verse) { return none }
+      at = song.passages[passage].end + 1
+      :skip(passage)
+    }
+    :passage_end => none
     :repeat_end(repeat) => {
       pass = passes.current(song, repeat)
       if pass < song.repeats[repeat].passes {
@@ -149,36 +171,95 @@ fn advance(song: Song, edit at: Size, edit passes: Passes) -> Step? {
   }
 }
 
-// Where the music that comes before jump number `index` stops. Nobody just walks into the coda.
-fn stop_before(song: Song, index: Size) -> Size { song.jumps.get(index)?.at else song.coda_at }
+// A verse skips the jumps in other verses' passages.
+fn jumps_in(song: Song, verse: Count) -> List<Jump> {
+  claim result == rules.jumps_of(song, verse)
 
-// Sings from a jump's target to the exit that it asks for.
-fn sing_to_exit(song: Song, jump: Jump, exit: Exit, edit budget: Budget) -> Leg {
-  stretch = Stretch { from: jump.target, to: jump.at, after: jump, times: song.verses }
-  leg = sing(song, stretch, edit budget)
-  if leg.steps.last() is not some(:leave(_)) {
-    reason = "singers come back to this jump without being able to leave at a {exit.mark}"
-    fail mistake(jump.place, "endless loop: {reason}")
+  song.jumps.filter(jump => if song.passage_at(jump.at) is some(passage) {
+    passage.verses.has(verse)
+  } else {
+    true
+  })
+}
+
+// Where the music that comes before jump number `index` stops. Nobody just walks into the coda.
+fn stop_before(song: Song, jumps: [Jump], index: Size) -> Size {
+  jumps.get(index)?.at else song.coda_at
+}
+
+fn endless_loop(song: Song, verse: Count, jump: Jump, exit: Exit) -> Mistake {
+  reason = "singers come back to this jump without being able to leave at a {exit.mark}"
+  which = if song.passages.is_empty() { "" } else { " in verse {verse}" }
+  mistake(jump.place, "endless loop: {reason}{which}")
+}
+
+// Takes each of the verse's jumps once, in the order that they're written, until one leads to an
+// exit. Starting a verse and taking a jump count as steps too.
+fn sing_verse(song: Song, verse: Count, edit budget: Budget) -> List<Leg> {
+  claim if succeeds { rules.is_verse(song, verse, result) }
+  claim if succeeds {
+    every leg in result {
+      harms.stays_before(leg, song.coda_at) and harms.obeys_jump(song, leg)
+    }
   }
 
-  leg
+  claim if succeeds {
+    budget.left == old budget.left - rules.steps_in_legs(song, result)
+  }
+
+  claim every whole: List<Leg> {
+    if rules.is_verse_within(song, verse, whole, old budget.left) { succeeds }
+  }
+
+  times = if song.passages.is_empty() { song.verses } else { 1 }
+  jumps = jumps_in(song, verse)
+  proof next_leg_is_affordable(song, verse, [], old budget.left)
+  budget.spend(times)
+  opening = Stretch { verse, from: 0, to: stop_before(song, jumps, 0), after: none, times }
+  var legs: List<Leg> = [sing(song, opening, edit budget)]
+
+  for index, jump in jumps {
+    invariant legs.size == index + 1 and rules.are_first_legs(song, verse, legs)
+    invariant every leg in legs {
+      harms.stays_before(leg, song.coda_at) and harms.obeys_jump(song, leg)
+    }
+
+    invariant budget.left == old budget.left - rules.steps_in_legs(song, legs)
+
+    proof next_leg_is_affordable(song, verse, legs, old budget.left)
+    budget.spend(times)
+    to = if jump.until is none { stop_before(song, jumps, index + 1) } else { jump.at }
+    leg = sing(song, Stretch { verse, from: jump.target, to, after: jump, times }, edit budget)
+    if jump.until is some(exit) and leg.steps.last() is not some(:leave(_)) {
+      fail endless_loop(song, verse, jump, exit)
+    }
+
+    legs.push(leg)
+    if jump.until is not none { return legs }
+  }
+
+  legs
 }
 
 fn sing_coda(song: Song, jump: Jump, edit budget: Budget) -> Leg {
   sing(
     song,
-    Stretch { from: song.coda_at, to: song.items.size, after: jump, times: 1 },
+    Stretch { verse: song.verses, from: song.coda_at, to: song.items.size, after: jump, times: 1 },
     edit budget,
   )
 }
 
-// Takes each jump once, in the order that they're written, until one leads to an exit. Starting a
-// verse and taking a jump count as steps too.
+// Works out the verses in order, so an endless loop is reported for the lowest verse that has one.
 pub fn unfold(song: Song, max_steps: Count) -> Route {
   claim terminates
 
-  // The route is the one that the rules give, step for step.
+  // The route is the one that the rules give, step for step, even for verses that share their legs.
   claim if succeeds { rules.is_route(song, result) }
+  claim if succeeds {
+    every verse in 1..=song.verses { rules.is_verse(song, verse, rules.legs_of(result, verse)) }
+  } by {
+    rules.each_verse_has_its_legs(song, result, verse)
+  }
 
   // A song is accepted if, and only if, it has a route that's within the limit.
   claim if succeeds { rules.step_count(song, result) <= max_steps }
@@ -186,61 +267,67 @@ pub fn unfold(song: Song, max_steps: Count) -> Route {
     if rules.is_route_within(song, route, max_steps) { succeeds }
   }
 
-  // A verse begins with no jump behind it, and then takes the song's own jumps in order.
+  // A verse begins with no jump behind it, and then takes its jumps in order.
   claim if succeeds {
-    1 <= result.legs.size <= song.jumps.size + 1
-      and result.legs[0].after is none
-      and every i in 1..result.legs.size { result.legs[i].after == song.jumps[i - 1] }
+    every index, legs in result.verses {
+      jumps = rules.jumps_of(song, index + 1)
+      1 <= legs.size <= jumps.size + 1
+        and legs[0].after is none
+        and every i in 1..legs.size { legs[i].after == jumps[i - 1] }
+    }
   }
 
   // No bar of the coda is sung among the legs, and no exit is taken before its jump.
   claim if succeeds {
-    every leg in result.legs { harms.stays_before(leg, song.coda_at) }
+    every legs in result.verses {
+      every leg in legs { harms.stays_before(leg, song.coda_at) }
+    }
   }
 
-  // The coda is sung if, and only if, the verse ends by leaving for it.
+  // The coda is sung if, and only if, the last verse ends by leaving for it.
   claim if succeeds {
-    result.legs.last() is some(last) and (result.coda is not none) == harms.leaves_at(last, :coda)
+    rules.legs_of(result, song.verses).last() is some(last)
+      and (result.coda is not none) == harms.leaves_at(last, :coda)
   }
 
-  // After a jump, repeated passages are sung once, in the coda too.
+  // After a jump, repeats are sung once, in the coda too.
   claim if succeeds {
-    every leg in result.legs { harms.obeys_jump(song, leg) }
+    every legs in result.verses {
+      every leg in legs { harms.obeys_jump(song, leg) }
+    }
   }
 
   claim if succeeds and result.coda is some(coda) {
-    coda.after == result.legs.last()?.after and harms.obeys_jump(song, coda)
+    coda.after == rules.legs_of(result, song.verses).last()?.after and harms.obeys_jump(song, coda)
   }
 
-  // No bar or pass is left out, and after a jump, no bar of an earlier ending is sung.
+  // A verse only takes its own jumps. None of its bars or passes is left out, and after a jump, no
+  // bar of an earlier ending is sung.
   claim if succeeds { harms.is_harmless(song, result) } by { harms.rules_do_no_harm(song, result) }
 
-  var budget = Budget { left: max_steps }
-  budget.spend(song.verses)
-  opening = Stretch { from: 0, to: stop_before(song, 0), after: none, times: song.verses }
-  var legs: List<Leg> = [sing(song, opening, edit budget)]
-
-  for index, jump in song.jumps {
-    invariant legs.size == index + 1 and rules.are_first_legs(song, legs)
-    invariant every leg in legs {
-      harms.stays_before(leg, song.coda_at) and harms.obeys_jump(song, leg)
+  var budget = Budget { left: max_steps }, verses = List<List<Leg>>()
+  distinct = if song.passages.is_empty() { 1 } else { song.verses }
+  for done in 0..distinct {
+    invariant verses.size == done and rules.are_first_verses(song, verses)
+    invariant every legs in verses {
+      every leg in legs {
+        harms.stays_before(leg, song.coda_at) and harms.obeys_jump(song, leg)
+      }
     }
 
-    invariant budget.left == max_steps - rules.steps_in_legs(song, legs)
+    invariant budget.left == max_steps - rules.steps_in_verses(song, verses)
 
-    proof next_leg_is_affordable(song, legs, max_steps)
-    budget.spend(song.verses)
-    if jump.until is some(exit) {
-      legs.push(sing_to_exit(song, jump, exit, edit budget))
-      proof coda_is_affordable(song, legs, max_steps)
-      coda = if exit is :coda { sing_coda(song, jump, edit budget) } else { none }
-      return Route { legs, coda }
-    }
-
-    to = stop_before(song, index + 1)
-    onward = Stretch { from: jump.target, to, after: jump, times: song.verses }
-    legs.push(sing(song, onward, edit budget))
+    proof next_verse_is_affordable(song, verses, max_steps)
+    verses.push(sing_verse(song, done + 1, edit budget))
   }
 
-  Route { legs, coda: none }
+  proof coda_is_affordable(song, verses, max_steps)
+  last_jump = verses[distinct - 1].last()?.after
+  coda = if last_jump is some(jump) and jump.until is some(:coda) {
+    sing_coda(song, jump, edit budget)
+  } else {
+    none
+  }
+
+  Route { verses, coda }
 }

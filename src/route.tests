@@ -1,13 +1,20 @@
 import ./parser
 import ./song { Mistake, Place }
 
-// Returns the names of the bars that the last verse sings.
-fn order(source: Str, max_steps: Count = 1000) -> Text {
+// Returns the names of the bars that each verse sings.
+fn orders(source: Str, max_steps: Count = 1000) -> List<Text> {
   song = parser.parse(source)
   route = unfold(song, max_steps)
-  var steps = route.legs.flat_map(leg => leg.steps)
-  if route.coda is some(coda) { steps.extend(coda.steps) }
-  steps.filter_map(step => if step is :bar(at) { song.bar_at(at).name } else { none }).join(" ")
+  List.filled_by(song.verses, index => {
+    var steps = route.legs_in(index + 1).flat_map(leg => leg.steps)
+    if index + 1 == song.verses and route.coda is some(coda) { steps.extend(coda.steps) }
+    steps.filter_map(step => if step is :bar(at) { song.bar_at(at).name } else { none }).join(" ")
+  })
+}
+
+// Returns those of the last verse.
+fn order(source: Str, max_steps: Count = 1000) -> Text {
+  orders(source, max_steps).last() else panic("a song has a verse")
 }
 
 test "a repeat is sung twice, or as often as it says" {
@@ -139,4 +146,69 @@ test "a song with too many steps is refused" {
 
   expect order("(verses 9223372036854775807) A") fails TooLong {}
   expect order("A |: :|x9223372036854775807") fails TooLong {}
+}
+
+test "a passage is sung by its verses, on every pass and after a jump" {
+  expect orders(`(verses 3) {1. I} A {last, 1. T} {last. Z}`) == ["I A T", "A", "A T Z"]
+  expect orders(`(verses 2) |: {2. A} B [1. {1. C}] [2. {2. |: D :|}] :| (D.C.)`)
+    == ["B C B B", "A B A B D D A B D"]
+  expect orders(`(verses 2) {1. A}`) == ["A", ""]
+}
+
+test "a jump or a segno beside a brace is on the side where it's written" {
+  expect orders(`(verses 2) A {1. B (D.C.)}`) == ["A B A B", "A"]
+  expect orders(`(verses 2) A {1. B} (D.C.)`) == ["A B A B", "A A"]
+  expect orders(`(verses 2) A {1. (D.C.) B}`) == ["A A B", "A"]
+  expect orders(`(verses 2) A (D.C.) {1. B}`) == ["A A B", "A A"]
+  expect orders(`(verses 2) A {1. (D.C.)} (D.C.) {1. (D.C.)}`) == ["A A A A", "A A"]
+  expect orders(`(verses 2) {1. I} (segno) {2. J} A (D.S.)`) == ["I A A", "J A J A"]
+}
+
+test "a skipped jump doesn't stop later repeats" {
+  expect orders(`(verses 2) {1. I} A {1. (D.C.)} |: B {2-last. C} [1. D] [2. E] :|`)
+    == ["I A I A B E", "A B C D B C E"]
+}
+
+test "an exit in a passage is only for its verses" {
+  expect orders(`(verses 2) A {1. (fine)} B (fine) C (D.C. al fine)`) == ["A B C A", "A B C A B"]
+}
+
+test "the coda is only sung if the last verse itself leaves for it" {
+  expect orders(`(verses 2) A (to coda) B {1. (D.C. al coda)} (coda) Z`) == ["A B A", "A B"]
+  expect orders(`(verses 2) A (to coda) B {2. (D.C. al coda)} (coda) Z`) == ["A B", "A B A Z"]
+  jumps = `{1. (D.C. al coda with repeats)} (D.C. al coda)`
+  expect orders("(verses 2) A (to coda) {jumps} (coda) |: Z :|") == ["A A", "A A Z"]
+}
+
+test "an endless loop names the lowest verse that has one, if the song has a passage" {
+  (music, column, which) = each(
+    (`A {1. (fine)} B (D.C. al fine)`, 17, " in verse 2"),
+    (`A {3. (D.C. al fine)} {2. (D.C. al fine)}`, 27, " in verse 2"),
+    (`A (D.C. al fine) {3.}`, 3, " in verse 1"),
+    (`A (D.C. al fine)`, 3, ""),
+  )
+  reason = "singers come back to this jump without being able to leave at a (fine)"
+  _ = orders("(verses 3)\n{music}") catch Mistake(found) {
+    expect found == mistake(Place { line: 2, column }, "endless loop: {reason}{which}")
+    return
+  }
+
+  panic("the song was accepted")
+}
+
+test "each verse counts only its own steps, and a skip is one" {
+  (source, steps) = each(
+    (`(verses 2) {1. A B C} D`, 8),
+    (`(verses 2) {1-2. A}`, 4),
+    (`(verses 2) A |: {1.} :|`, 8),
+    (`(verses 2) A (to coda) {2. (D.C. al coda)} (coda) Z`, 9),
+  )
+  expect orders(source, max_steps: steps).size == 2
+  expect orders(source, max_steps: steps - 1) fails TooLong {}
+}
+
+test "of an endless loop and the limit, the one that an earlier verse meets is reported" {
+  verses = "(verses 9223372036854775807)"
+  expect orders("{verses} A \{2. (D.C. al fine)}") fails Mistake { .. }
+  expect orders("{verses} A \{last. (D.C. al fine)}") fails TooLong {}
 }

@@ -1,23 +1,52 @@
 // Says which route a song has, for the claims in route.stet. None of this runs, and it calls none
 // of the code that it judges.
+part proofs/rules
+
 import ./route { Leg, Route, Step }
-import ./song { Count, Ending, Jump, Repeat, Song }
+import ./song { Count, Ending, Jump, Repeat, Song, is_rubbed_out }
 
-// Singers take the jumps in the order that they're written, up to the first that asks for an exit.
-// They have to reach that exit, and that's the only way into the coda.
+// Each verse has its legs, and the only way into the coda is for the last verse to leave for it.
 pub spec fn is_route(song: Song, route: Route) -> Bool {
-  if not are_first_legs(song, route.legs) { return false }
-
-  last = route.legs[route.legs.size - 1]
-  exit = last.after?.until else return route.legs.size == song.jumps.size + 1 and route.coda is none
-
-  if last.steps.last() != :leave(exit) { return false }
-  match route.coda {
-    none => exit is :fine
-    some(coda) => exit is :coda
-      and coda.after == last.after
-      and is_leg(song, coda, song.coda_at, song.items.size)
+  if route.verses.size != distinct_verses(song) or not are_first_verses(song, route.verses) {
+    return false
   }
+
+  after = route.verses[route.verses.size - 1].last()?.after
+  match route.coda {
+    none => after?.until != :coda
+    some(coda) => after?.until == :coda
+      and coda.after == after
+      and is_leg(song, song.verses, coda, song.coda_at, song.items.size)
+  }
+}
+
+// In a song with no passages, the first verse stands for them all.
+pub spec fn distinct_verses(song: Song) -> Count {
+  if song.passages.size == 0 { 1 } else { song.verses }
+}
+
+pub spec fn legs_of(route: Route, verse: Count) -> [Leg] {
+  legs = route.verses.get(if route.verses.size == 1 { 0 } else { verse - 1 }) else return []
+  legs
+}
+
+pub spec fn are_first_verses(song: Song, verses: [List<Leg>]) -> Bool {
+  verses.size <= distinct_verses(song)
+    and every index, legs in verses { is_verse(song, index + 1, legs) }
+}
+
+// A verse takes its jumps in the order that they're written, up to the first that asks for an exit.
+// It has to reach that exit.
+pub spec fn is_verse(song: Song, verse: Count, legs: [Leg]) -> Bool {
+  if not are_first_legs(song, verse, legs) { return false }
+
+  last = legs[legs.size - 1]
+  exit = last.after?.until else return legs.size == jumps_of(song, verse).size + 1
+  last.steps.last() == :leave(exit)
+}
+
+pub spec fn jumps_of(song: Song, verse: Count) -> [Jump] {
+  song.jumps.filter(jump => not is_rubbed_out(song, verse, jump.at))
 }
 
 pub spec fn is_route_within(song: Song, route: Route, max_steps: Int) -> Bool {
@@ -25,42 +54,65 @@ pub spec fn is_route_within(song: Song, route: Route, max_steps: Int) -> Bool {
   is_route(song, route) and step_count(song, route) <= max_steps
 }
 
+pub spec fn is_verse_within(song: Song, verse: Count, legs: [Leg], max_steps: Int) -> Bool {
+  opaque
+  is_verse(song, verse, legs) and steps_in_legs(song, legs) <= max_steps
+}
+
 // Each verse has a step for its start or its jump at the head of each leg. The coda counts once.
 pub spec fn step_count(song: Song, route: Route) -> Int {
-  steps_in_legs(song, route.legs) + (route.coda?.steps.size else 0)
+  steps_in_verses(song, route.verses) + (route.coda?.steps.size else 0)
+}
+
+pub spec fn steps_in_verses(song: Song, verses: [List<Leg>]) -> Int {
+  verses.sum(legs => steps_in_legs(song, legs))
 }
 
 pub spec fn steps_in_legs(song: Song, legs: [Leg]) -> Int {
-  legs.sum(leg => song.verses + leg.steps.size * song.verses)
+  legs.sum(leg => times_sung(song) + leg.steps.size * times_sung(song))
 }
 
-pub spec fn are_first_legs(song: Song, legs: [Leg]) -> Bool {
-  1 <= legs.size <= song.jumps.size + 1
-    and (every jumps_taken, leg in legs { is_nth_leg(song, leg, jumps_taken) })
-    and every i in 0..legs.size - 2 { song.jumps[i].until is none }
+// How many verses each of the distinct ones stands for.
+pub spec fn times_sung(song: Song) -> Count {
+  if song.passages.size == 0 { song.verses } else { 1 }
 }
 
-pub spec fn is_nth_leg(song: Song, leg: Leg, jumps_taken: Int) -> Bool {
-  leg.after == song.jumps.get(jumps_taken - 1)
-    and is_leg(song, leg, leg.after?.target else 0, stop_of(song, jumps_taken))
+pub spec fn are_first_legs(song: Song, verse: Count, legs: [Leg]) -> Bool {
+  jumps = jumps_of(song, verse)
+  1 <= legs.size <= jumps.size + 1
+    and (every jumps_taken, leg in legs { is_nth_leg(song, verse, leg, jumps_taken) })
+    and every i in 0..legs.size - 2 { jumps[i].until is none }
+}
+
+pub spec fn is_nth_leg(song: Song, verse: Count, leg: Leg, jumps_taken: Int) -> Bool {
+  leg.after == jumps_of(song, verse).get(jumps_taken - 1)
+    and is_leg(song, verse, leg, leg.after?.target else 0, stop_of(song, verse, jumps_taken))
 }
 
 // A leg ends at the next jump, unless its own jump asks for an exit, which has to come before it.
-pub spec fn stop_of(song: Song, jumps_taken: Int) -> Size {
-  if song.jumps.get(jumps_taken - 1) is some(jump) and jump.until is not none { return jump.at }
-  song.jumps.get(jumps_taken)?.at else song.coda_at
+pub spec fn stop_of(song: Song, verse: Count, jumps_taken: Int) -> Size {
+  jumps = jumps_of(song, verse)
+  if jumps.get(jumps_taken - 1) is some(jump) and jump.until is not none { return jump.at }
+  jumps.get(jumps_taken)?.at else song.coda_at
 }
 
 // Each step is the one that's due after those before it, and none is due after the last.
-pub spec fn is_leg(song: Song, leg: Leg, from: Size, to: Size) -> Bool {
+pub spec fn is_leg(song: Song, verse: Count, leg: Leg, from: Size, to: Size) -> Bool {
   every done in 0..=leg.steps.size {
-    leg.steps.get(done) == next_step(song, leg.after, leg.steps[..done], from, to)
+    leg.steps.get(done) == next_step(song, verse, leg.after, leg.steps[..done], from, to)
   }
 }
 
-pub spec fn next_step(song: Song, after: Jump?, steps: [Step], from: Size, to: Size) -> Step? {
+pub spec fn next_step(
+  song: Song,
+  verse: Count,
+  after: Jump?,
+  steps: [Step],
+  from: Size,
+  to: Size,
+) -> Step? {
   at = if steps.last() is some(step) { try resumes_at(song, step) } else { from }
-  read_on(song, after, steps, at, to)
+  read_on(song, verse, after, steps, at, to)
 }
 
 // Where a step leaves singers. There's nothing more to sing after an exit.
@@ -68,21 +120,29 @@ pub spec fn resumes_at(song: Song, step: Step) -> Int? {
   match step {
     :bar(at) | :take_ending(at, _) => at + 1
     :go_back(index, _) => (try song.repeats.get(index)).start
+    :skip(index) => (try song.passages.get(index)).end + 1
     :leave(_) => none
   }
 }
 
 // The first thing that there is to do from position `at` on, for singers who have taken `steps`.
-pub spec fn read_on(song: Song, after: Jump?, steps: [Step], at: Int, to: Size) -> Step? {
+pub spec fn read_on(
+  song: Song,
+  verse: Count,
+  after: Jump?,
+  steps: [Step],
+  at: Int,
+  to: Size,
+) -> Step? {
   claim if result is some(:leave(exit)) { after?.until == exit }
   decreases to - at
 
   if not 0 <= at < min(to, song.items.size) { return none }
-  step_at(song, after, steps, at) else read_on(song, after, steps, past(song, at), to)
+  step_at(song, verse, after, steps, at) else read_on(song, verse, after, steps, past(song, at), to)
 }
 
 // What singers do when they come to position `at`, if anything.
-pub spec fn step_at(song: Song, after: Jump?, steps: [Step], at: Size) -> Step? {
+pub spec fn step_at(song: Song, verse: Count, after: Jump?, steps: [Step], at: Size) -> Step? {
   match try song.items.get(at) {
     :bar(_) => return :bar(at)
     :ending(ending) => {
@@ -92,7 +152,8 @@ pub spec fn step_at(song: Song, after: Jump?, steps: [Step], at: Size) -> Step? 
     :exit(exit) => if after?.until == exit and is_last_time(song, after, steps, at) {
       return :leave(exit)
     }
-    :passage_start(_) | :passage_end => {}
+    :passage_start(index) => if not song.passages[index].verses.names(verse) { return :skip(index) }
+    :passage_end => {}
     :repeat_end(index) => {
       pass = current_pass(song, after, steps, index)
       if pass < song.repeats[index].passes { return :go_back(index, pass + 1) }

@@ -160,6 +160,21 @@ pub spec fn endings_nest(items: [Item]) -> Bool {
   }
 }
 
+pub spec fn is_in_passage(passage: Passage, at: Int) -> Bool { passage.start < at <= passage.end }
+
+// The position is in a passage that doesn't name this verse.
+pub spec fn is_rubbed_out(song: Song, verse: Count, at: Int) -> Bool {
+  any passage in song.passages {
+    is_in_passage(passage, at) and not passage.verses.names(verse)
+  }
+}
+
+// The passage that the bar or jump at this position is in.
+pub fn Song.passage_at(self, at: Size) -> read Passage? {
+  passage = try @passages.get(@passages.partition_point(earlier => earlier.end < at))
+  if passage.start < at { passage } else { none }
+}
+
 pub fn Song.bar_at(self, at: Size) -> read Bar {
   :bar(bar) = @items[at] else panic("only a bar's position is looked up")
   bar

@@ -1,4 +1,4 @@
-// Finds the bars that nobody ever sings. A song has just one route, so they're the bars off it.
+// Finds the bars that nobody ever sings. They're the bars that are on no verse's route.
 import ./harms
 import ./route { Leg, Route }
 import ./rules
@@ -10,8 +10,12 @@ pub table Reason   | explanation: Str {
   coda_not_entered | "no jump leads to the coda"
 }
 
+spec fn verse_sings(legs: [Leg], at: Size) -> Bool {
+  any leg in legs { leg.steps.has(:bar(at)) }
+}
+
 spec fn sings(route: Route, at: Size) -> Bool {
-  (any leg in route.legs { leg.steps.has(:bar(at)) })
+  (any legs in route.verses { verse_sings(legs, at) })
     or (route.coda is some(coda) and coda.steps.has(:bar(at)))
 }
 
@@ -37,16 +41,30 @@ fn sung_bars(route: Route) -> Set<Size> {
   claim every at: Size { result.has(at) == sings(route, at) }
 
   var sung = Set<Size>()
-  for index, leg in route.legs {
+  for index, legs in route.verses {
     invariant every at: Size {
-      sung.has(at) == any done in route.legs[..index] { done.steps.has(:bar(at)) }
+      sung.has(at) == any done in route.verses[..index] { verse_sings(done, at) }
     }
 
-    add_bars(leg, edit sung)
+    add_verse(legs, edit sung)
   }
 
   if route.coda is some(coda) { add_bars(coda, edit sung) }
   sung
+}
+
+fn add_verse(legs: [Leg], edit sung: Set<Size>) {
+  claim every at: Size {
+    sung.has(at) == ((old sung).has(at) or verse_sings(legs, at))
+  }
+
+  for index, leg in legs {
+    invariant every at: Size {
+      sung.has(at) == ((old sung).has(at) or verse_sings(legs[..index], at))
+    }
+
+    add_bars(leg, edit sung)
+  }
 }
 
 fn add_bars(leg: Leg, edit sung: Set<Size>) {
@@ -71,14 +89,14 @@ pub fn reason(song: Song, route: Route, at: Size) -> Reason {
       :coda_not_entered => at >= song.coda_at and route.coda is none
     }
   } by {
-    harms.due_bar_is_sung(song, route, at)
+    harms.due_bar_is_sung(song, song.verses, route.legs_in(song.verses), at)
   }
 
   if at >= song.coda_at {
     return if route.coda is none { :coda_not_entered } else { :ending_not_taken }
   }
 
-  last_jump = route.legs.last()?.after
+  last_jump = route.legs_in(song.verses).last()?.after
   if last_jump is some(jump) and jump.until is not none and at >= jump.at { return :after_the_end }
 
   :ending_not_taken

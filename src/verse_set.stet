@@ -6,6 +6,10 @@ data Run { first: Count, last: Count, earlier: Int }
 
 pub type VerseSet { runs: List<Run> }  // In rising order, and none overlap.
 
+pub spec fn VerseSet.names(self, verse: Int) -> Bool {
+  any run in @runs { run.first <= verse <= run.last }
+}
+
 // The ranges may overlap, and come in any order.
 pub fn VerseSet.new(ranges: [PassRange]) -> VerseSet {
   require every range in ranges { range.first <= range.last }
