@@ -3,7 +3,7 @@ import io
 import unicode
 import ./route { Leg, Route, Step }
 import ./rules
-import ./song { Bar, Count, Jump, Song }
+import ./song { Bar, Count, Jump, Song, is_in_passage, passage_at }
 
 // All that's printed for a song: the legs for each verse in turn, and then the coda, once, as part
 // of the last verse.
@@ -35,7 +35,7 @@ spec fn leg_text(layout: Layout, song: Song, leg: Leg, verse: Count) -> [u8] {
 // Only the wording of a cue, and the widths, are taken from the code.
 spec fn step_text(layout: Layout, song: Song, step: Step, verse: Count) -> [u8] {
   if step is :bar(at) and song.items.get(at) is some(:bar(bar)) {
-    return line_text(layout, verse, bar_text(layout, bar, verse))
+    return line_text(layout, verse, bar_text(layout, bar, verses_so_far(song, at, verse)))
   }
 
   if layout.has_cues {
@@ -45,8 +45,14 @@ spec fn step_text(layout: Layout, song: Song, step: Step, verse: Count) -> [u8] 
   }
 }
 
-spec fn bar_text(layout: Layout, bar: Bar, verse: Count) -> [u8] {
-  words = bar.words.get(if bar.words.size == 1 { 0 } else { verse - 1 }) else return bar.name.bytes
+// How many of the verses from 1 to this one the bar at this position is for.
+spec fn verses_so_far(song: Song, at: Size, verse: Count) -> Int {
+  passage = song.passages.first_where(around => is_in_passage(around, at)) else return verse
+  passage.verses.named_up_to(verse)
+}
+
+spec fn bar_text(layout: Layout, bar: Bar, nth: Int) -> [u8] {
+  words = bar.words.get(if bar.words.size == 1 { 0 } else { nth - 1 }) else return bar.name.bytes
   if words.size == 0 { return bar.name.bytes }
   unicode.pad_end(bar.name, layout.name_width).bytes + "  ".bytes + words.bytes
 }
@@ -71,8 +77,16 @@ fn Layout.new(song: Song, has_cues: Bool) -> Layout {
   Layout { verse_width: "{song.verses}".size, name_width, has_cues }
 }
 
-fn Layout.describe_bar(self, bar: Bar, verse: Count) -> Text {
-  words = bar.words_in(verse)
+// Says which of a bar's own verses this is: the first, the second and so on.
+fn nth_verse(song: Song, at: Size, verse: Count) -> Int {
+  claim result == verses_so_far(song, at, verse)
+
+  passage = passage_at(song.passages, at) else return verse
+  passage.verses.count_up_to(verse)
+}
+
+fn Layout.describe_bar(self, bar: Bar, nth: Int) -> Text {
+  words = bar.words_in(nth)
   if words.is_empty() { bar.name } else { "{unicode.pad_end(bar.name, @name_width)}  {words}" }
 }
 
@@ -84,7 +98,7 @@ fn describe_jump(jump: Jump) -> Text {
 
 fn Layout.describe(self, song: Song, step: Step, verse: Count) -> Text {
   match step {
-    :bar(at) => @describe_bar(song.bar_at(at), verse)
+    :bar(at) => @describe_bar(song.bar_at(at), nth_verse(song, at, verse))
     :take_ending(_, pass) => "> ending {pass}"
     :go_back(repeat, pass) => "> repeat: pass {pass} of {song.repeats[repeat].passes}"
     :skip(passage) => "> skip the passage on line {song.passages[passage].place.line}"

@@ -33,6 +33,22 @@ test "each verse has the same bars, with its own words" with scenarios {
   })
 }
 
+test "a passage's words go to its verses in rising order" with scenarios {
+  source = `(verses 3) {1. Intro} A "one" "two" "three" `
+    + `{last, 1. Tag "early" "late"} {Last. Amen "Amen"}`
+  with_tool(() => {
+    expect run_command("", input: source) == printed([
+      "verse 1  Intro",
+      "verse 1  A      one",
+      "verse 1  Tag    early",
+      "verse 2  A      two",
+      "verse 3  A      three",
+      "verse 3  Tag    late",
+      "verse 3  Amen   Amen",
+    ])
+  })
+}
+
 test "only the last verse goes on to the coda" with scenarios {
   source = `(verses 2) A "a" "b" (to coda) B (D.C. al coda) (coda) Z "z"`
   with_tool(() => {

@@ -356,12 +356,24 @@ fn repeat_mistake(draft: Draft) -> Mistake? {
   mistake(draft.place, "pass {pass} of this repeat has no ending (an empty one is [{pass}.])")
 }
 
-fn words_mistake(item: Item, verses: Count) -> Mistake? {
-  :bar(bar) = item else return none
-  if bar.words.size <= 1 or bar.words.size == verses { return none }
+fn Parser.words_mistakes(self) -> List<Mistake> {
+  var mistakes = List<Mistake>()
+  for at, item in @items {
+    :bar(bar) = item else continue
+    if bar.words.size <= 1 { continue }
 
-  found = "bar {bar.name} has words for {bar.words.size} verses"
-  mistake(bar.place, "{found}, but the song has {verses}")
+    (owner, verses) = match song.passage_at(@passages, at) {
+      some(passage) => ("its passage", passage.verses.count())
+      none => ("the song", Int(@verses else 1))
+    }
+
+    if bar.words.size != verses {
+      found = "bar {bar.name} has words for {bar.words.size} verses"
+      mistakes.push(mistake(bar.place, "{found}, but {owner} has {verses}"))
+    }
+  }
+
+  mistakes
 }
 
 fn Draft.finish(self) -> Repeat {
@@ -375,10 +387,7 @@ fn Parser.finish(take self) -> Song {
   }
 
   // These take the whole song to see. All are collected, so that the first written is reported.
-  verses = @verses else 1
-  var mistakes = @exit_mistakes()
-    + @items.filter_map(item => words_mistake(item, verses))
-    + @repeats.filter_map(repeat_mistake)
+  var mistakes = @exit_mistakes() + @words_mistakes() + @repeats.filter_map(repeat_mistake)
   if @unclosed is some(open) {
     mistakes.push(mistake(open.place, "this passage has no } to close it"))
   }
@@ -387,5 +396,5 @@ fn Parser.finish(take self) -> Song {
 
   repeats = @repeats.map(draft => draft.finish())
   coda_at = @coda_at else @items.size
-  Song(verses, @items, repeats, @jumps, @passages, coda_at)
+  Song(@verses else 1, @items, repeats, @jumps, @passages, coda_at)
 }

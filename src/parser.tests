@@ -265,3 +265,13 @@ test "a passage can't hold only part of a repeat" {
   expect refusal("{before}\n\{1. {rest}")
     == "2:1: this passage holds only part of a repeat: its } is missing or misplaced"
 }
+
+test "a bar in a passage has words for the passage's verses" {
+  expect refusal("(verses 3)\nA\n" + `{2-3. B "one" "two" "three"}`)
+    == "3:7: bar B has words for 3 verses, but its passage has 2"
+  expect refusal(`(verses 2) {2, last. A "a" "b"}`)
+    == "1:22: bar A has words for 2 verses, but its passage has 1"
+  expect refusal(`(verses 3) {2-3. A "a" "b"} B "a" "b"`)
+    == "1:29: bar B has words for 2 verses, but the song has 3"
+  expect refusal(`(verses 3) {2-3. A "a" "b"`) == "1:12: this passage has no } to close it"
+}

@@ -3,7 +3,7 @@ part proofs/route
 
 import ./harms
 import ./rules
-import ./song { Count, Exit, Jump, Mistake, Repeat, Song, mistake }
+import ./song { Count, Exit, Jump, Mistake, Repeat, Song, mistake, passage_at }
 
 pub type Step =
   | bar(at: Size)
@@ -175,7 +175,7 @@ fn advance(song: Song, verse: Count, edit at: Size, edit passes: Passes) -> Step
 fn jumps_in(song: Song, verse: Count) -> List<Jump> {
   claim result == rules.jumps_of(song, verse)
 
-  song.jumps.filter(jump => if song.passage_at(jump.at) is some(passage) {
+  song.jumps.filter(jump => if passage_at(song.passages, jump.at) is some(passage) {
     passage.verses.has(verse)
   } else {
     true

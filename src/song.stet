@@ -11,14 +11,16 @@ pub fn mistake(place: Place, take message: Text) -> Mistake { Mistake { place, m
 
 pub type Count = Int where it >= 1
 
-// `words` is empty, has one text that every verse shares, or has one for each verse.
+// `words` is empty, has one text that every verse shares, or has one for each verse. For a bar in a
+// passage, those are the passage's verses.
 pub data Bar { name: Text, place: Place, words: List<Text> = [] }
 
-pub fn Bar.words_in(self, verse: Count) -> Str {
+// The words for the `nth` of the bar's verses, counting from 1.
+pub fn Bar.words_in(self, nth: Int) -> Str {
   match @words {
     [] => ""
     [shared] => shared
-    else => @words[verse - 1]
+    else => @words[nth - 1]
   }
 }
 
@@ -170,8 +172,8 @@ pub spec fn is_rubbed_out(song: Song, verse: Count, at: Int) -> Bool {
 }
 
 // The passage that the bar or jump at this position is in.
-pub fn Song.passage_at(self, at: Size) -> read Passage? {
-  passage = try @passages.get(@passages.partition_point(earlier => earlier.end < at))
+pub fn passage_at(passages: [Passage], at: Size) -> read Passage? {
+  passage = try passages.get(passages.partition_point(earlier => earlier.end < at))
   if passage.start < at { passage } else { none }
 }
 

@@ -10,6 +10,11 @@ pub spec fn VerseSet.names(self, verse: Int) -> Bool {
   any run in @runs { run.first <= verse <= run.last }
 }
 
+pub spec fn VerseSet.named_up_to(self, verse: Int) -> Int {
+  if verse < 1 { return 0 }
+  @named_up_to(verse - 1) + if @names(verse) { 1 } else { 0 }
+}
+
 // The ranges may overlap, and come in any order.
 pub fn VerseSet.new(ranges: [PassRange]) -> VerseSet {
   require every range in ranges { range.first <= range.last }
