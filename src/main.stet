@@ -56,9 +56,10 @@ fn report_unsung(file: cli.File?, parsed: Song, sung: Route) -> u8 {
   claim result == if print_at.calls.size == 0 { 0 } else { 1 }
 
   missed = unsung.find(parsed, sung)
+  reach = unsung.Reach(parsed, sung)
   for at in missed {
     bar = parsed.bar_at(at)
-    reason = unsung.reason(parsed, sung, at)
+    reason = unsung.reason(parsed, sung, reach, at)
     print_at(file, bar.place, "bar {bar.name} is never sung: {reason.explanation}")
   }
 

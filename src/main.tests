@@ -139,6 +139,24 @@ test "unsung bars are reported with their places, beside the sung order" with sc
   })
 }
 
+test "a bar that its own verses never reach is reported" with scenarios {
+  with_tool(() => {
+    expect run_command("", input: "(verses 2)\nA (fine) B \{2. (D.C. al fine)}\nC \{2. D}\n")
+      == CommandResult {
+        exit_code: 1,
+        stdout: "verse 1  A\nverse 1  B\nverse 1  C\nverse 2  A\nverse 2  B\nverse 2  A\n",
+        stderr: "<stdin>:3:7: bar D is never sung: none of its verses reaches it\n",
+      }
+
+    expect run_command("", input: "(verses 2)\nA (to coda) B \{1. (D.C. al coda)}\n(coda)\nZ\n")
+      == CommandResult {
+        exit_code: 1,
+        stdout: "verse 1  A\nverse 1  B\nverse 1  A\nverse 2  A\nverse 2  B\n",
+        stderr: "<stdin>:4:1: bar Z is never sung: the last verse doesn't go to the coda\n",
+      }
+  })
+}
+
 test "an endless loop prints no bars" with scenarios {
   reason = "singers come back to this jump without being able to leave at a (fine)"
   with_tool(() => {
@@ -200,6 +218,8 @@ test "a message can't recolor the terminal" with scenarios {
 test "a song with too many steps prints no bars" with scenarios {
   with_tool(() => {
     expect run_command("a.song --max-steps 3") == printed(["verse 1  A", "verse 1  B"])
+    expect run_command("--max-steps 8", input: `(verses 2) {1. A B C} D`)
+      == printed(["verse 1  A", "verse 1  B", "verse 1  C", "verse 1  D", "verse 2  D"])
     expect run_command("a.song --max-steps 2") == refused(
       "a.song: error: the song takes more than 2 steps, so it counts as endless (see --max-steps)"
     )
@@ -254,7 +274,7 @@ test "a fixed set of songs matches the model, and has plenty of each outcome" wi
       expect outcomes.count(outcome => outcome.exit_code == code) >= 150
     }
 
-    for reason in unsung.Reason.all {
+    for reason in [unsung.Reason.ending_not_taken, :after_the_end, :coda_not_entered] {
       expect outcomes.count(outcome => outcome.stderr.contains(reason.explanation)) >= 50
     }
   })

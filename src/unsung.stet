@@ -2,12 +2,14 @@
 import ./harms
 import ./route { Leg, Route }
 import ./rules
-import ./song { Song }
+import ./song { Count, Song, is_in_passage, passage_at }
 
 pub table Reason   | explanation: Str {
   ending_not_taken | "it is in an ending that is never taken"
   after_the_end    | "every verse has ended before it"
   coda_not_entered | "no jump leads to the coda"
+  coda_too_early   | "the last verse doesn't go to the coda"
+  in_a_passage     | "none of its verses reaches it"
 }
 
 spec fn verse_sings(legs: [Leg], at: Size) -> Bool {
@@ -77,27 +79,70 @@ fn add_bars(leg: Leg, edit sung: Set<Size>) {
   }
 }
 
+// How far the verses get between them. It's worked out once, since there may be many verses and
+// many bars to explain. No verse gets to position `end`, unless that's by way of an exit.
+pub type Reach { end: Size, has_exit_to_coda: Bool }
+
+pub fn Reach.new(song: Song, route: Route) -> Reach {
+  claim result.is_of(song, route)
+
+  Reach {
+    end: route.verses.map(legs => end_of(song, legs)).max() else 0,
+    has_exit_to_coda: route.verses.any(legs => legs.last()?.after?.until is some(:coda)),
+  }
+}
+
+spec fn Reach.is_of(self, song: Song, route: Route) -> Bool {
+  (every legs in route.verses { end_of(song, legs) <= @end })
+    and (@end == 0 or any legs in route.verses { end_of(song, legs) == @end })
+    and @has_exit_to_coda == any legs in route.verses { legs.last()?.after?.until == :coda }
+}
+
+// A verse never gets past a jump that asks for an exit.
+fn end_of(song: Song, legs: [Leg]) -> Size {
+  if legs.last()?.after is some(jump) and jump.until is not none { jump.at } else { song.coda_at }
+}
+
+spec fn ends_before(legs: [Leg], at: Size) -> Bool {
+  legs.last()?.after is some(jump) and jump.until is not none and jump.at <= at
+}
+
+spec fn leaves_for_coda(legs: [Leg]) -> Bool {
+  legs.last() is some(leg) and harms.leaves_at(leg, :coda)
+}
+
 // Says why the bar at this position, which `find` returned, is never sung.
-pub fn reason(song: Song, route: Route, at: Size) -> Reason {
+pub fn reason(song: Song, route: Route, reach: Reach, at: Size) -> Reason {
+  proved require reach.is_of(song, route)
   claim if rules.is_route(song, route)
       and song.items.get(at) is some(:bar(_))
       and not sings(route, at) {
+    is_in_unsung_coda = at >= song.coda_at and route.coda is none
+    is_coda_asked_for = any legs in route.verses { leaves_for_coda(legs) }
     match result {
       :ending_not_taken => harms.is_in_earlier_ending(song, at)
-      :after_the_end => at < song.coda_at
-        and any jump in song.jumps { jump.until is not none and jump.at <= at }
-      :coda_not_entered => at >= song.coda_at and route.coda is none
+      :after_the_end => at < song.coda_at and every legs in route.verses { ends_before(legs, at) }
+      :coda_not_entered => is_in_unsung_coda and not is_coda_asked_for
+      :coda_too_early => is_in_unsung_coda and is_coda_asked_for
+      :in_a_passage => true
     }
   } by {
-    harms.due_bar_is_sung(song, song.verses, route.legs_in(song.verses), at)
+    prove every index, legs in route.verses {
+      if harms.is_due(song, index + 1, at) and at < end_of(song, legs) { verse_sings(legs, at) }
+    } by {
+      harms.due_bar_is_sung(song, index + 1, legs, at)
+    }
+
+    if route.coda is some(coda) { harms.due_coda_bar_is_sung(song, coda, at) }
   }
 
-  if at >= song.coda_at {
-    return if route.coda is none { :coda_not_entered } else { :ending_not_taken }
+  claim (result is :in_a_passage) == any passage in song.passages { is_in_passage(passage, at) }
+
+  if passage_at(song.passages, at) is not none { return :in_a_passage }
+  if at < song.coda_at {
+    return if at >= reach.end { :after_the_end } else { :ending_not_taken }
   }
 
-  last_jump = route.legs_in(song.verses).last()?.after
-  if last_jump is some(jump) and jump.until is not none and at >= jump.at { return :after_the_end }
-
-  :ending_not_taken
+  if route.coda is not none { return :ending_not_taken }
+  if reach.has_exit_to_coda { :coda_too_early } else { :coda_not_entered }
 }
