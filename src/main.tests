@@ -235,14 +235,17 @@ test "a reader that goes away ends the tool with 141" with scenarios {
 }
 
 // Runs a made-up song, compares the outcome with the model's, and returns it.
-fn compare_with_model(seed: u64) -> CommandResult {
-  sample = model.compose(seed)
+fn compare_with_model(seed: u64, has_passages: Bool) -> CommandResult {
+  sample = model.compose(seed, has_passages)
   tokens = sample.tokens(seed)
   page = model.lay_out(tokens, seed)
   outcome = run_command("", input: page.source)
   stdout = sample.listing() else {
     expect outcome.exit_code == 2 and outcome.stdout == ""
     expect outcome.stderr.contains("error: endless loop")
+    verse = sample.first_endless_verse() else panic("the song never ends")
+    which = if page.source.has('}') { " in verse {verse}" } else { "" }
+    expect outcome.stderr.ends_with("){which}\n")
     return outcome
   }
 
@@ -258,26 +261,45 @@ fn compare_with_model(seed: u64) -> CommandResult {
   cued = run_command("--cues", input: page.source)
   bar_lines = cued.stdout.lines().filter(line => not line.contains("  > "))
   expect CommandResult { ..cued, stdout: "{bar_lines.join("\n")}\n" } == outcome
+
+  skips_and_bars =
+    cued.stdout.lines().filter(line => line.contains("  > skip") or not line.contains("  > "))
+  expect skips_and_bars.map(line => "{line.cut_text(" on line").0}\n").join("")
+    == sample.listing(has_skips: true)
+
+  // Every step has a line there, but for the start of a verse.
+  steps = sample.verses + cued.stdout.lines().size
+  expect run_command("--max-steps {steps}", input: page.source) == outcome
+  expect run_command("--max-steps {steps - 1}", input: page.source).exit_code == 2
   outcome
 }
 
 test "any song is sung as the model sings it" (seed: u64) with scenarios {
-  with_tool(() => { _ = compare_with_model(seed) })
+  with_tool(() => {
+    for has_passages in [false, true] { _ = compare_with_model(seed, has_passages) }
+  })
+}
+
+fn compare_fixed_set(has_passages: Bool, reasons: [unsung.Reason]) {
+  var outcomes = List<CommandResult>()
+  for seed in 0..1500 { outcomes.push(compare_with_model(u64(seed), has_passages)) }
+  for code in 0..3 {
+    expect outcomes.count(outcome => outcome.exit_code == code) >= 150
+  }
+
+  for reason in reasons {
+    expect outcomes.count(outcome => outcome.stderr.contains(reason.explanation)) >= 50
+  }
 }
 
 test "a fixed set of songs matches the model, and has plenty of each outcome" with scenarios {
   set_time_limit(120s)
-  with_tool(() => {
-    var outcomes = List<CommandResult>()
-    for seed in 0..1500 { outcomes.push(compare_with_model(u64(seed))) }
-    for code in 0..3 {
-      expect outcomes.count(outcome => outcome.exit_code == code) >= 150
-    }
+  with_tool(() => compare_fixed_set(false, [:ending_not_taken, :after_the_end, :coda_not_entered]))
+}
 
-    for reason in [unsung.Reason.ending_not_taken, :after_the_end, :coda_not_entered] {
-      expect outcomes.count(outcome => outcome.stderr.contains(reason.explanation)) >= 50
-    }
-  })
+test "so does a fixed set of songs with passages" with scenarios {
+  set_time_limit(120s)
+  with_tool(() => compare_fixed_set(true, unsung.Reason.all))
 }
 
 const pieces: List<Text> = [
@@ -297,6 +319,10 @@ const pieces: List<Text> = [
   "[2-9223372036854775807.",
   "[",
   "]",
+  `{1.`,
+  `{2-last.`,
+  `{`,
+  "}",
   "(verses 2)",
   "(always)",
   "(segno)",
@@ -312,10 +338,13 @@ const pieces: List<Text> = [
   "\n",
 ]
 
-test "any jumble of notation is sung or refused, and never crashes" (picks: List<u8>, seed: u8)
-    with scenarios {
+test "any jumble of notation is sung or refused, and never crashes" (
+  picks: List<u8>,
+  seed: u8,
+  has_passages: Bool,
+) with scenarios {
   // The jumble replaces one token of a valid song, so that it gets past the first checks.
-  var lines = model.compose(seed).tokens(seed)
+  var lines = model.compose(seed, has_passages).tokens(seed)
   lines[Int(seed) % lines.size] = picks.map(pick => pieces[Int(pick) % pieces.size]).join(" ")
   with_tool(() => {
     outcome = run_command("--max-steps 5000", input: lines.join("\n"))

@@ -30,3 +30,19 @@ expect_run 'repeats that multiply' '2 0 1'
 
 { echo 'A (coda)'; repeated 'b%d' 200000; } > song
 expect_run 'many unsung bars' '1 1 200000'
+
+echo '(verses 500000) {last. A}' > song
+expect_run 'the most verses with a passage' '0 1 0'
+
+echo '(verses 9223372036854775807) {last. A}' > song
+expect_run 'too many verses with a passage' '2 0 1'
+
+{ echo '(verses 2)'; repeated '{2. b%d}' 499999; } > song
+expect_run 'the most passages' '0 499999 0'
+
+{ printf '(verses 400000) {'; repeated '%d1,' 39999; echo 'last. A'; repeated '"w%d"' 40000; echo '}'; } > song
+expect_run 'a long list of verses, with words for each' '0 40000 0'
+[ "$(tail -n 1 out)" = 'verse 400000  A  w40000' ]
+
+{ echo '(verses 100000) A (fine) {1.} (D.C. al fine)'; repeated 'b%d' 100000; } > song
+expect_run 'many verses and many unsung bars' '1 200000 100000'
