@@ -29,6 +29,12 @@ pub spec fn takes_own_jumps(song: Song, verse: Count, legs: [Leg]) -> Bool {
   }
 }
 
+pub spec fn sings_own_bars(song: Song, verse: Count, leg: Leg) -> Bool {
+  every step in leg.steps {
+    if step is :bar(at) { not is_rubbed_out(song, verse, at) }
+  }
+}
+
 pub spec fn leaves_at(leg: Leg, exit: Exit) -> Bool { leg.steps.last() == :leave(exit) }
 
 // Unless the repeat asks otherwise, singers don't go back, and only take the last pass's ending.
@@ -119,7 +125,9 @@ pub spec fn skips_no_bar(song: Song, verse: Count, leg: Leg, from: Size, to: Siz
   some(:leave(exit)) =
     leg.steps.last() else return sings_all_between(song, verse, leg.steps, from, to)
   any mark in 0..to {
-    song.items.get(mark) == :exit(exit) and sings_all_between(song, verse, leg.steps, from, mark)
+    song.items.get(mark) == :exit(exit)
+      and not is_rubbed_out(song, verse, mark)
+      and sings_all_between(song, verse, leg.steps, from, mark)
   }
 }
 
@@ -150,7 +158,8 @@ pub spec fn drops_no_pass(song: Song, verse: Count, leg: Leg, from: Size, to: Si
 }
 
 pub spec fn is_harmless_leg(song: Song, verse: Count, leg: Leg, from: Size, to: Size) -> Bool {
-  avoids_earlier_endings(song, leg)
+  sings_own_bars(song, verse, leg)
+    and avoids_earlier_endings(song, leg)
     and skips_no_bar(song, verse, leg, from, to)
     and drops_no_pass(song, verse, leg, from, to)
 }

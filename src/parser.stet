@@ -55,6 +55,18 @@ type Parser {
     every jump in @jumps { jump.at <= at }
   }
   claim if @coda_at is some(at) { song.has_no_exit_from(@items, at) }
+  claim song.has_braces(@items, @passages) and song.are_in_order(@passages)
+  claim opening_braces_match(@items, @passages, @unclosed)
+  claim song.passages_fit_endings(@items, @passages)
+  claim passages_fit_drafts(@repeats, @passages)
+  claim if @unclosed is some(open) {
+    @coda_at is none and can_close(@items, @repeats, @passages, open.start)
+  }
+  claim every _, at in @segnos { stays_outside_passages(@passages, @unclosed, at) }
+  claim every jump in @jumps { stays_outside_passages(@passages, @unclosed, jump.target) }
+  claim if @coda_at is some(at) {
+    every passage in @passages { passage.end < at }
+  }
 
 pub fn parse(source: Str) -> Song {
   claim terminates

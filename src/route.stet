@@ -20,7 +20,9 @@ pub data Leg { after: Jump?, steps: List<Step> }
 pub data Route { verses: List<List<Leg>>, coda: Leg? }
 
 pub fn Route.legs_in(self, verse: Count) -> [Leg] {
-  if @verses is [shared] { shared } else { @verses[verse - 1] }
+  claim result == rules.legs_of(self, verse)
+
+  @verses[if @verses.size == 1 { 0 } else { verse - 1 }]
 }
 
 // The song takes more steps than it was allowed.
@@ -301,8 +303,8 @@ pub fn unfold(song: Song, max_steps: Count) -> Route {
     coda.after == rules.legs_of(result, song.verses).last()?.after and harms.obeys_jump(song, coda)
   }
 
-  // A verse only takes its own jumps. None of its bars or passes is left out, and after a jump, no
-  // bar of an earlier ending is sung.
+  // A verse has nothing from a passage that doesn't name it. None of its bars or passes is left
+  // out, and after a jump, no bar of an earlier ending is sung.
   claim if succeeds { harms.is_harmless(song, result) } by { harms.rules_do_no_harm(song, result) }
 
   var budget = Budget { left: max_steps }, verses = List<List<Leg>>()

@@ -79,6 +79,10 @@ pub type Song {
   }
   claim is_outside_repeats(@repeats, @coda_at)
   claim has_no_exit_from(@items, @coda_at)
+  claim braces_match(@items, @passages) and are_in_order(@passages)
+  claim passages_nest(@items, @repeats, @passages)
+  claim every jump in @jumps { is_outside_passages(@passages, jump.target) }
+  claim every passage in @passages { passage.end < @coda_at }
 
 pub fn Song.new(
   verses: Count,
@@ -99,6 +103,10 @@ pub fn Song.new(
 
   proved require is_outside_repeats(repeats, coda_at)
   proved require has_no_exit_from(items, coda_at)
+  proved require braces_match(items, passages), are_in_order(passages)
+  proved require passages_nest(items, repeats, passages)
+  proved require every jump in jumps { is_outside_passages(passages, jump.target) }
+  proved require every passage in passages { passage.end < coda_at }
 
   Song { verses, items, repeats, jumps, passages, coda_at }
 }
@@ -164,6 +172,47 @@ pub spec fn endings_nest(items: [Item]) -> Bool {
 
 pub spec fn is_in_passage(passage: Passage, at: Int) -> Bool { passage.start < at <= passage.end }
 
+pub spec fn is_outside_passages(passages: [Passage], at: Int) -> Bool {
+  every passage in passages { not is_in_passage(passage, at) }
+}
+
+pub spec fn braces_match(items: [Item], passages: [Passage]) -> Bool {
+  has_braces(items, passages) and every at, item in items {
+    if item is :passage_start(index) { index < passages.size and passages[index].start == at }
+  }
+}
+
+pub spec fn has_braces(items: [Item], passages: [Passage]) -> Bool {
+  every index, passage in passages {
+    passage.start < passage.end < items.size
+      and items[passage.start] == :passage_start(index)
+      and items[passage.end] is :passage_end
+  }
+}
+
+pub spec fn are_in_order(passages: [Passage]) -> Bool {
+  every j, later in passages {
+    later.start < later.end and every i in 0..j { passages[i].end < later.start }
+  }
+}
+
+// No passage holds only part of a repeat, or is only partly inside an ending.
+pub spec fn passages_nest(items: [Item], repeats: [Repeat], passages: [Passage]) -> Bool {
+  passages_fit_endings(items, passages) and every passage in passages {
+    every repeat in repeats {
+      is_in_passage(passage, repeat.start) == is_in_passage(passage, repeat.end)
+    }
+  }
+}
+
+pub spec fn passages_fit_endings(items: [Item], passages: [Passage]) -> Bool {
+  every passage in passages {
+    every sign in 0..items.size {
+      is_in_ending(items, sign, passage.start) == is_in_ending(items, sign, passage.end)
+    }
+  }
+}
+
 // The position is in a passage that doesn't name this verse.
 pub spec fn is_rubbed_out(song: Song, verse: Count, at: Int) -> Bool {
   any passage in song.passages {
@@ -173,6 +222,10 @@ pub spec fn is_rubbed_out(song: Song, verse: Count, at: Int) -> Bool {
 
 // The passage that the bar or jump at this position is in.
 pub fn passage_at(passages: [Passage], at: Size) -> read Passage? {
+  claim if are_in_order(passages) {
+    result == passages.first_where(around => is_in_passage(around, at))
+  }
+
   passage = try passages.get(passages.partition_point(earlier => earlier.end < at))
   if passage.start < at { passage } else { none }
 }

@@ -4,7 +4,19 @@ import ./song { Count, PassRange }
 // The set has the verses from `first` to `last`, and `earlier` verses before them.
 data Run { first: Count, last: Count, earlier: Int }
 
-pub type VerseSet { runs: List<Run> }  // In rising order, and none overlap.
+pub type VerseSet { runs: List<Run> }
+  // The runs are in rising order, and none overlap.
+  claim every j, run in @runs {
+    run.first <= run.last and every i in 0..j { @runs[i].last < run.first }
+  }
+  claim every j, run in @runs {
+    run.earlier
+      == if j == 0 {
+        0
+      } else {
+        @runs[j - 1].earlier + @runs[j - 1].last - @runs[j - 1].first + 1
+      }
+  }
 
 pub spec fn VerseSet.names(self, verse: Int) -> Bool {
   any run in @runs { run.first <= verse <= run.last }
@@ -17,8 +29,6 @@ pub spec fn VerseSet.named_up_to(self, verse: Int) -> Int {
 
 // The ranges may overlap, and come in any order.
 pub fn VerseSet.new(ranges: [PassRange]) -> VerseSet {
-  require every range in ranges { range.first <= range.last }
-
   var set = VerseSet { runs: [] }
   for range in ranges.sorted_by(range => range.first) { set.extend_to(range) }
   set
@@ -26,6 +36,8 @@ pub fn VerseSet.new(ranges: [PassRange]) -> VerseSet {
 
 // Adds the part of the range that's above all the verses so far.
 fn VerseSet.extend_to(edit self, range: PassRange) {
+  require range.first <= range.last
+
   highest = @runs.last()?.last else 0
   if range.last <= highest { return }
   @runs.push(Run { first: max(range.first, highest + 1), last: range.last, earlier: @count() })
@@ -37,13 +49,30 @@ fn VerseSet.run_for(self, verse: Count) -> Run? {
 }
 
 pub fn VerseSet.has(self, verse: Count) -> Bool {
+  claim result == @names(verse)
+
   @run_for(verse) is some(run) and verse <= run.last
 }
 
 // How many of the verses from 1 to this one are in the set.
 pub fn VerseSet.count_up_to(self, verse: Count) -> Int {
+  claim result == @named_up_to(verse) by { counts_agree(self, verse) }
+
   run = @run_for(verse) else return 0
   run.earlier + (min(verse, run.last) - run.first + 1)
 }
 
 pub fn VerseSet.count(self) -> Int { @count_up_to(Int.max_value()) }
+
+proof fn counts_agree(set: VerseSet, verse: Int) {
+  claim if set.runs.size == 0 or verse < set.runs[0].first { set.named_up_to(verse) == 0 }
+  claim every i, run in set.runs {
+    if run.first <= verse and (i + 1 == set.runs.size or verse < set.runs[i + 1].first) {
+      set.named_up_to(verse) == run.earlier + min(verse, run.last) - run.first + 1
+    }
+  }
+
+  decreases max(verse, 0)
+
+  if verse >= 1 { counts_agree(set, verse - 1) }
+}

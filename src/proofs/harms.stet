@@ -74,8 +74,10 @@ proof fn sung_by_leg(song: Song, verse: Count, legs: [Leg], at: Size, jumps_take
 proof fn leg_does_no_harm(song: Song, verse: Count, leg: Leg, from: Size, to: Size) {
   require rules.is_leg(song, verse, leg, from, to), to <= song.items.size
   require is_outside_endings(song.items, from), is_outside_repeats(song.repeats, to)
+  require not is_rubbed_out(song, verse, from)
   claim is_harmless_leg(song, verse, leg, from, to)
 
+  rest_sings_own_bars(song, verse, leg, from, to, 0, from)
   if leg.after is some(jump) and not jump.with_repeats {
     rest_avoids_earlier_endings(song, verse, leg, from, to, 0, from)
   }
@@ -121,6 +123,45 @@ proof fn moves_on(song: Song, verse: Count, leg: Leg, from: Size, to: Size, done
         none => done + 1 == leg.steps.size
       }
     }
+  }
+}
+
+// No move leads into a passage but through its opening brace.
+proof fn stays_in_own_music(song: Song, verse: Count, after: Jump?, steps: [Step], at: Size) {
+  require at < song.items.size, not is_rubbed_out(song, verse, at)
+  claim match rules.step_at(song, verse, after, steps, at) {
+    none => not is_rubbed_out(song, verse, rules.past(song, at))
+    some(step) => if rules.resumes_at(song, step) is some(next) {
+      not is_rubbed_out(song, verse, next)
+    }
+  }
+}
+
+proof fn rest_sings_own_bars(
+  song: Song,
+  verse: Count,
+  leg: Leg,
+  from: Size,
+  to: Size,
+  done: Int,
+  at: Int,
+) {
+  require is_on_leg(song, verse, leg, from, to, done, at), 0 <= done <= leg.steps.size
+  require not is_rubbed_out(song, verse, at)
+  claim every i in done..leg.steps.size {
+    if leg.steps[i] is :bar(bar) { not is_rubbed_out(song, verse, bar) }
+  }
+
+  decreases (leg.steps.size - done, max(to - at, 0))
+
+  moves_on(song, verse, leg, from, to, done, at)
+  if at >= to { return }
+  stays_in_own_music(song, verse, leg.after, leg.steps[..done], at)
+  step = rules.step_at(song, verse, leg.after, leg.steps[..done], at)
+    else return rest_sings_own_bars(song, verse, leg, from, to, done, rules.past(song, at))
+
+  if rules.resumes_at(song, step) is some(next) {
+    rest_sings_own_bars(song, verse, leg, from, to, done + 1, next)
   }
 }
 
@@ -198,13 +239,14 @@ proof fn rest_skips_no_bar(
   at: Int,
 ) {
   require is_on_leg(song, verse, leg, from, to, done, at), 0 <= done <= leg.steps.size
-  require is_outside_repeats(song.repeats, to)
+  require is_outside_repeats(song.repeats, to), not is_rubbed_out(song, verse, at)
   require leg.steps[..done].last() is not some(:leave(_))
   require will_return(song, verse, leg.after, leg.steps[..done], from, at)
   claim skips_no_bar(song, verse, leg, from, to)
   decreases (leg.steps.size - done, max(to - at, 0))
 
   if at >= to { return }
+  stays_in_own_music(song, verse, leg.after, leg.steps[..done], at)
   step = rules.step_at(song, verse, leg.after, leg.steps[..done], at) else {
     will_return_past(song, verse, leg.after, leg.steps[..done], from, at)
     return rest_skips_no_bar(song, verse, leg, from, to, done, rules.past(song, at))

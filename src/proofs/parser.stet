@@ -75,3 +75,45 @@ spec fn stays_outside_endings(items: [Item], drafts: [Draft], at: Int) -> Bool {
 spec fn stays_outside_repeats(drafts: [Draft], at: Int) -> Bool {
   every draft in drafts { at <= draft.start or (draft.end is some(end) and end < at) }
 }
+
+spec fn opening_braces_match(items: [Item], passages: [Passage], unclosed: OpenPassage?) -> Bool {
+  every at, item in items {
+    if item is :passage_start(index) {
+      if index < passages.size {
+        passages[index].start == at
+      } else {
+        index == passages.size and unclosed?.start == at
+      }
+    }
+  }
+}
+
+spec fn passages_fit_drafts(drafts: [Draft], passages: [Passage]) -> Bool {
+  every passage in passages {
+    every draft in drafts {
+      song.is_in_passage(passage, draft.start)
+          == (draft.end is some(end) and song.is_in_passage(passage, end))
+        and if draft.open_ending is some(open) { not song.is_in_passage(passage, open.at) }
+    }
+  }
+}
+
+// Since the passage at `start` was opened, nothing that began before it has been added to or
+// closed.
+spec fn can_close(items: [Item], drafts: [Draft], passages: [Passage], start: Size) -> Bool {
+  start < items.size
+    and items[start] is :passage_start(index)
+    and index == passages.size
+    and song.is_outside_endings(items, start)
+    and (every passage in passages { passage.end < start })
+    and every draft in drafts {
+      if draft.start <= start {
+        (if draft.end is some(end) { end < start })
+          and if draft.open_ending is some(open) { open.at < start }
+      }
+    }
+}
+
+spec fn stays_outside_passages(passages: [Passage], unclosed: OpenPassage?, at: Int) -> Bool {
+  song.is_outside_passages(passages, at) and if unclosed is some(open) { at <= open.start }
+}
