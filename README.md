@@ -4,7 +4,8 @@ Reads a song in a small text notation, prints its bars in the order that they're
 verse for each, and reports any bar that nobody ever reaches.
 
 Build it with `stet release -o out/unfold`, and run it as `out/unfold [--cues] [--max-steps N] [FILE]`.
-With no FILE, it reads standard input. `--cues` adds a line for each repeat, ending, jump and exit.
+With no FILE, it reads standard input. `--cues` adds a line for each repeat, ending, jump and exit,
+and for each passage that a verse skips.
 
 This is examples/ferry.song:
 
@@ -47,7 +48,30 @@ verse 2  C        to stay
 verse 2  Amen     Ashore at last
 ```
 
-Bars that are never sung go to standard error, each with its line and column:
+A passage in braces is for some verses only. examples/hymn.song has an intro and an Amen:
+
+```
+# Evening Hymn
+(verses 3)
+
+{1. Intro}
+A "Day is done" "Stars appear" "Morning comes"
+{2-last. Refrain "Keep us still" "Wake us now"}
+{last. Amen "Amen"}
+```
+
+```
+$ out/unfold examples/hymn.song
+verse 1  Intro
+verse 1  A        Day is done
+verse 2  A        Stars appear
+verse 2  Refrain  Keep us still
+verse 3  A        Morning comes
+verse 3  Refrain  Wake us now
+verse 3  Amen     Amen
+```
+
+Bars that no verse sings go to standard error, each with its line and column:
 
 ```
 $ echo 'A (to coda) B (coda) Z' | out/unfold
@@ -70,12 +94,15 @@ can't be, the reports are lost and the exit code stays the same.
 | `\|: A B :\|`, `\|: A B :\|x3` | A repeat. With no count, it has two passes, or as many as its highest ending. |
 | `\|: A [1, 3-4. B] [2. C] :\|` | Numbered endings. They come last in their repeat, before the `:\|`. |
 | `:\| (always)`, `:\|x3 (always)` | A repeat that's taken even after a jump. |
+| `{1. Intro}`, `{1, 3-last. A B}` | A passage that only these verses sing. `last` is the last verse. |
 | `(segno)`, `(segno 2)` | A sign to jump back to. |
 | `(D.C.)`, `(D.S.)`, `(D.S. 2)` | A jump back to the beginning, or to a sign. |
 | `(D.S. al coda)`, `(D.C. al fine)` | A jump after which singers leave at `(to coda)` or stop at `(fine)`. |
 | `(D.C. with repeats)`, `(D.S. al coda with repeats)` | A jump after which repeats are taken again. |
 | `(coda)` | The start of the coda, which runs to the end of the song. |
 | `\|`, `# text` | A plain barline, and a comment. Both are ignored. Leave a space between a name and its comment. |
+
+**Keep the parentheses.** A direction without them, like `verses 2` or `D. C.`, may be read as bars.
 
 - **Repeats can nest,** and an ending belongs to the innermost. If a repeat has endings, each pass
   needs exactly one, which may be empty, as in `[2.]`.
@@ -86,59 +113,71 @@ can't be, the reports are lost and the exit code stays the same.
   any ending.
 - **`(to coda)` and `(fine)` wait for the jump that names them.** Inside a repeat, they also wait for
   its last pass. An exit is the only way into the coda.
-- **Every verse takes the same route,** from the first bar. Only the last goes on to the coda, and
-  the others end where they would have left for it.
+- **A passage's verses sing it whenever they come to it.** The others skip it whole, with its jumps
+  and exits. A bar in it has no words, one text, or one for each of those verses in rising order.
+- **A passage can stand wherever a bar can,** but not in the coda or another passage. It may be
+  empty, or hold bars, whole repeats, jumps, `(to coda)` and `(fine)`. It can't hold `(segno)`,
+  `(coda)` or only part of a repeat.
+- **Every verse starts from the beginning.** Only the last goes on to the coda, and only if that verse
+  itself leaves for it. Earlier verses that leave for it end there.
 - **Endless loops are refused.** That's an `al coda` or `al fine` jump that singers would come back
-  to without having left. A song of more than 1,000,000 steps counts as endless too, unless
-  `--max-steps` allows more. Each verse, sung bar, ending, return, jump and exit is a step.
+  to without having left, in any verse. If the song has a passage, the message names the lowest such
+  verse. A song of more than 1,000,000 steps counts as endless too, unless `--max-steps` allows more.
+  Each verse, sung bar, ending, return, jump, exit and skip of a passage is a step.
 
 ## What's proved, and what's tested
 
 The proofs start from the song as it was read, and end at the bytes that are handed to standard
-output. The *route* is the bars and turns that a verse takes, and then those of the coda. An *earlier
-ending* is any but the one for its repeat's last pass.
+output. The *route* is the bars and turns that each verse takes, and then those of the coda. An
+*earlier ending* is any but the one for its repeat's last pass.
 
 **Proved of the route:**
 
 - It's the one that the rules above give, step for step. src/rules.stet states them for the prover.
 - A song that has been read is accepted exactly when it has a route within the limit on steps.
-- No bar of the coda is sung, and no exit is taken, until after a jump that asks for that exit. The
-  coda is entered exactly when the verse ends by leaving for it.
+- No verse sings a bar, or takes a jump, of a passage that doesn't name it.
+- No bar of the coda is sung, and no exit is taken, until after a jump in that same verse that asks
+  for that exit. The coda is entered exactly when the last verse ends by leaving for it.
 - After a jump that doesn't say `with repeats`, and until the next jump, singers never go back for a
   repeat, and sing no bar of an earlier ending, unless the repeat says `(always)`. If no repeat says
   so, no bar is sung twice in that stretch, or twice within a coda that follows it.
 - From the start, a jump's target or the start of the coda, up to the next jump or the end, no bar
-  is left out unless it's in an earlier ending. If singers leave at an exit, this only covers the bars
-  before the song's first mark for that exit.
+  is left out unless it's in an earlier ending, or in a passage for other verses. If singers leave at
+  an exit, this only covers the bars before the verse's first mark for that exit.
 - If such a stretch has no exit taken, and holds the whole of a repeat that the song asks for, each
-  bar of that repeat that's in no ending is sung at least once for each pass.
+  bar of that repeat that's in no ending, and in no passage for other verses, is sung at least once
+  for each pass.
 
-src/harms.stet words the last four apart from the rules, so that they check the rules too. Only
+src/harms.stet words the last five apart from the rules, so that they check the rules too. Only
 where a stretch stops is taken from the rules.
 
 **Proved of the output:**
 
-- For each verse in turn, there's one line for each bar on the route, in order, with that verse's
+- For each verse in turn, there's one line for each bar on its route, in order, with that verse's
   number and words. The coda follows once, in the last verse. Nothing else is printed but cues, and
   those only with `--cues`.
 - A song that's refused for its notation, a loop or its length prints no bars.
 - Unless standard output was lost, which gives exit code 3, one report is made for each bar off the
   route, in written order and with that bar's place, and none for any other. The exit code is 1 if
   there's a report, and otherwise 0. Printing a report is only tested.
-- The reason that's chosen for a bar fits where it is: in an earlier ending, past a jump that asks
-  for an exit, or in a coda that isn't entered.
+- The reason that's chosen for a bar fits where it is: in a passage, in an earlier ending, past the
+  jump that ends each verse, in a coda that no verse leaves for, or in one that only earlier verses
+  leave for. A bar in a passage always gets the first of those.
 
-**Also proved:** the repeats and endings of a song that has been read nest properly, and no jump
-lands in an ending. Reading a song's notation, working out its route and finding its unsung bars
-always come to an end, the second by way of the limit on steps. Nothing is proved about how long they
-take, and the limit doesn't bound that: a song with thousands of endings or exits can take minutes.
-Nor is it proved that the command never panics: indexes and sums that aren't proved safe are checked
-as it runs.
+**Also proved:** the repeats, endings and passages of a song that has been read nest properly, no
+passage is in the coda, and no jump lands in an ending or a passage. Reading a song's notation,
+working out its route and finding its unsung bars always come to an end, the second by way of the
+limit on steps. Nothing is proved about how long they take, and the limit doesn't bound that: a song
+with thousands of endings, exits or skipped jumps can take minutes. Nor is it proved that the command
+never panics: indexes and sums that aren't proved safe are checked as it runs.
 
 **Only tested:**
 
-- That the notation is read as this page says, such as how many passes a repeat has and which sign a
-  jump goes to.
+- That the notation is read as this page says, such as how many passes a repeat has, which sign a
+  jump goes to and which verses a passage names.
+- That a verse's route is the one it would take with its own passages unbraced and all others rubbed
+  out. The model works that way, where the rules skip a passage on coming to it.
+- Which verse an endless loop is reported for.
 - Which songs are refused for a mistake, which mistake is reported, and the line and column that a
   bar or a mistake is given.
 - The wording of cues, reports and errors, including that a report shows its bar's place and name and
@@ -146,6 +185,6 @@ as it runs.
 - The widths of the columns, the options, reading the input, and exit code 2.
 
 Besides examples, the tests compare both outputs and the exit code with a separate model's, on over
-1,500 made-up songs. Those have words, ranges of passes, repeats with no count, and varied spelling
-and layout. Scripts run the built command on a full disk, and on the largest song that the default
-limit allows.
+3,000 made-up songs. Those have words, passages, ranges of passes, repeats with no count, and varied
+spelling and layout. Scripts run the built command on a full disk, and on the largest song that the
+default limit allows.

@@ -365,3 +365,20 @@ test "the README's example" with scenarios {
       == "Intro A B A C Refrain A C Intro A B A C Refrain A C Amen"
   })
 }
+
+const hymn: [u8] = embed "../examples/hymn.song"
+
+test "the README's hymn" with scenarios {
+  with_tool(() => {
+    write_file("hymn.song", hymn)
+    expect run_command("hymn.song") == printed([
+      "verse 1  Intro",
+      "verse 1  A        Day is done",
+      "verse 2  A        Stars appear",
+      "verse 2  Refrain  Keep us still",
+      "verse 3  A        Morning comes",
+      "verse 3  Refrain  Wake us now",
+      "verse 3  Amen     Amen",
+    ])
+  })
+}
