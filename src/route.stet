@@ -124,6 +124,14 @@ fn sing(song: Song, stretch: Stretch, edit budget: Budget) -> Leg {
       if stretch.gives(song, leg) { steps.is_prefix_of(leg.steps) }
     }
 
+    // With no repeat to take, singers only move forward. Saying so keeps the proof short.
+    invariant if stretch.after?.with_repeats == false
+        and every repeat in song.repeats { not repeat.is_always } {
+      every taken in steps {
+        if taken is :bar(sung) { sung < at }
+      }
+    }
+
     step = advance(song, stretch.verse, edit at, edit passes) else continue
 
     // The step is the one that's due. Saying so here keeps the proof short.
@@ -215,7 +223,6 @@ fn sing_verse(song: Song, verse: Count, edit budget: Budget) -> List<Leg> {
 
   times = if song.passages.is_empty() { song.verses } else { 1 }
   jumps = jumps_in(song, verse)
-  proof next_leg_is_affordable(song, verse, [], old budget.left)
   budget.spend(times)
   opening = Stretch { verse, from: 0, to: stop_before(song, jumps, 0), after: none, times }
   var legs: List<Leg> = [sing(song, opening, edit budget)]
@@ -311,12 +318,6 @@ pub fn unfold(song: Song, max_steps: Count) -> Route {
   distinct = if song.passages.is_empty() { 1 } else { song.verses }
   for done in 0..distinct {
     invariant verses.size == done and rules.are_first_verses(song, verses)
-    invariant every legs in verses {
-      every leg in legs {
-        harms.stays_before(leg, song.coda_at) and harms.obeys_jump(song, leg)
-      }
-    }
-
     invariant budget.left == max_steps - rules.steps_in_verses(song, verses)
 
     proof next_verse_is_affordable(song, verses, max_steps)

@@ -60,13 +60,7 @@ fn add_verse(legs: [Leg], edit sung: Set<Size>) {
     sung.has(at) == ((old sung).has(at) or verse_sings(legs, at))
   }
 
-  for index, leg in legs {
-    invariant every at: Size {
-      sung.has(at) == ((old sung).has(at) or verse_sings(legs[..index], at))
-    }
-
-    add_bars(leg, edit sung)
-  }
+  for leg in legs { add_bars(leg, edit sung) }
 }
 
 fn add_bars(leg: Leg, edit sung: Set<Size>) {

@@ -127,16 +127,6 @@ proof fn moves_on(song: Song, verse: Count, leg: Leg, from: Size, to: Size, done
 }
 
 // No move leads into a passage but through its opening brace.
-proof fn stays_in_own_music(song: Song, verse: Count, after: Jump?, steps: [Step], at: Size) {
-  require at < song.items.size, not is_rubbed_out(song, verse, at)
-  claim match rules.step_at(song, verse, after, steps, at) {
-    none => not is_rubbed_out(song, verse, rules.past(song, at))
-    some(step) => if rules.resumes_at(song, step) is some(next) {
-      not is_rubbed_out(song, verse, next)
-    }
-  }
-}
-
 proof fn rest_sings_own_bars(
   song: Song,
   verse: Count,
@@ -154,9 +144,7 @@ proof fn rest_sings_own_bars(
 
   decreases (leg.steps.size - done, max(to - at, 0))
 
-  moves_on(song, verse, leg, from, to, done, at)
   if at >= to { return }
-  stays_in_own_music(song, verse, leg.after, leg.steps[..done], at)
   step = rules.step_at(song, verse, leg.after, leg.steps[..done], at)
     else return rest_sings_own_bars(song, verse, leg, from, to, done, rules.past(song, at))
 
@@ -246,7 +234,6 @@ proof fn rest_skips_no_bar(
   decreases (leg.steps.size - done, max(to - at, 0))
 
   if at >= to { return }
-  stays_in_own_music(song, verse, leg.after, leg.steps[..done], at)
   step = rules.step_at(song, verse, leg.after, leg.steps[..done], at) else {
     will_return_past(song, verse, leg.after, leg.steps[..done], from, at)
     return rest_skips_no_bar(song, verse, leg, from, to, done, rules.past(song, at))

@@ -69,7 +69,6 @@ proof fn route_begins_with(song: Song, route: Route, verses: [List<Leg>]) {
 
   prove every i in 0..verses.size { verses[i] == route.verses[i] } by {
     verse_begins_with(song, i + 1, route.verses[i], verses[i])
-    verse_begins_with(song, i + 1, verses[i], route.verses[i])
   }
 }
 
