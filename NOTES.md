@@ -1,12 +1,14 @@
 # Notes
 
 ## Open questions about the spec
-- **Which message does a song get if one verse loops and the song is also over the limit on steps?**
-  The ticket on passages doesn't say. Here a song with a passage is worked out a verse at a time, and
-  whichever is met first is reported. So a loop in verse 3 isn't named if verses 1 and 2 use up the
-  limit. The limit is for the whole song, so its message names no verse.
+- **Is a bar still reported if only the shortened song sings it?** With `--verses 1`, verse 1 may sing
+  a coda that the whole song never reaches. The ticket only rules out new reports. Here rule 4
+  decides: a bar that's printed isn't reported, so the exit code can be 0 where the whole song's is 1.
 
 ## Rules that must always hold
+With `--verses`, the highest chosen verse stands in for the last. It's the last verse of rule 2, and
+`last` listed by itself names it in rule 6. Numbers and ranges name the same verses as ever.
+
 1. Bars come out in the order that a choir would sing them, each with its verse and that verse's
    words.
 2. Nobody leaves for the coda before a jump, taken in that same verse, that sends them there. Only
@@ -14,16 +16,29 @@
 3. After a jump back, a repeat is sung once, with its last ending, unless the song asks otherwise.
    That includes a repeat that singers first meet after the jump.
 4. Every bar that no verse sings is reported once, with its place in the source, and no sung bar is.
+   A bar counts as sung if the whole song or the shortened one sings it, so a cut brings no new report.
 5. The command always finishes. A song in which any verse would go on forever is refused before any
    bar is printed.
 6. Each verse takes the route that it would if its own passages were written without braces and all
    others were rubbed out. No verse ever sings a bar of a passage that doesn't name it.
+7. No verse is printed unless it's chosen. Each chosen verse but the highest has exactly the lines
+   that it has without `--verses`.
+8. Choosing every verse gives the same answer as leaving the option out.
+9. A song that's refused without `--verses` is refused with it. The shortened song has to end too,
+   and to be within the limit on steps, counted by itself.
 
 ## Other rules that a user would notice
 - Only a song's first mistake is reported, as `FILE:LINE:COLUMN: error: …`. A mistake that
   takes the whole song to see, such as a repeat or a passage that's never closed, a pass with no
   ending or words for the wrong number of verses, is looked for after all the others, and an endless
   loop after those. A file that isn't UTF-8 is refused before any of it is read as a song.
+- If a song both loops and passes the limit on steps, whichever is met first, verse by verse, is
+  reported. The limit's message names no verse.
+- A malformed `--verses` is refused before the song is read. One that runs backward or names a missing
+  verse is refused after the song's other mistakes, but before a loop or the limit on steps. Those two
+  are looked for in the whole song first, and then in the shortened one.
+- `last-last` is a range, so it doesn't name a verse that stands in for the last.
+- With `--verses`, an unsung bar is given the reason that it has in the whole song.
 - Columns count characters, and a line ends with LF, CR LF or CR.
 - A song is UTF-8, and needs at least one bar.
 - So that a misplaced or misspelled sign isn't quietly sung as a bar, these are refused:
