@@ -15,8 +15,9 @@ pub type Step =
 // What's sung from the start of a verse, or from a jump, until the next jump or an exit.
 pub data Leg { after: Jump?, steps: List<Step> }
 
-// `verses` has the legs of each verse, or in a song with no passages, one list that they all share.
-// Only the last verse goes on to the coda.
+// `verses` has the legs of each verse up to the last that's sung, and none for one that isn't
+// chosen. In a song with no passages, it has one list that they all share. Only the last verse
+// that's sung goes on to the coda.
 pub data Route { verses: List<List<Leg>>, coda: Leg? }
 
 pub fn Route.legs_in(self, verse: Count) -> [Leg] {
@@ -221,7 +222,7 @@ fn sing_verse(song: Song, verse: Count, edit budget: Budget) -> List<Leg> {
     if rules.is_verse_within(song, verse, whole, old budget.left) { succeeds }
   }
 
-  times = if song.passages.is_empty() { song.verses } else { 1 }
+  times = if song.passages.is_empty() { song.chosen.count() } else { 1 }
   jumps = jumps_in(song, verse)
   budget.spend(times)
   opening = Stretch { verse, from: 0, to: stop_before(song, jumps, 0), after: none, times }
@@ -253,7 +254,13 @@ fn sing_verse(song: Song, verse: Count, edit budget: Budget) -> List<Leg> {
 fn sing_coda(song: Song, jump: Jump, edit budget: Budget) -> Leg {
   sing(
     song,
-    Stretch { verse: song.verses, from: song.coda_at, to: song.items.size, after: jump, times: 1 },
+    Stretch {
+      verse: song.last_sung,
+      from: song.coda_at,
+      to: song.items.size,
+      after: jump,
+      times: 1,
+    },
     edit budget,
   )
 }
@@ -315,10 +322,15 @@ pub fn unfold(song: Song, max_steps: Count) -> Route {
   claim if succeeds { harms.is_harmless(song, result) } by { harms.rules_do_no_harm(song, result) }
 
   var budget = Budget { left: max_steps }, verses = List<List<Leg>>()
-  distinct = if song.passages.is_empty() { 1 } else { song.verses }
+  distinct = if song.passages.is_empty() { 1 } else { song.last_sung }
   for done in 0..distinct {
     invariant verses.size == done and rules.are_first_verses(song, verses)
     invariant budget.left == max_steps - rules.steps_in_verses(song, verses)
+
+    if not song.passages.is_empty() and not song.chosen.has(done + 1) {
+      verses.push([])
+      continue
+    }
 
     proof next_verse_is_affordable(song, verses, max_steps)
     verses.push(sing_verse(song, done + 1, edit budget))

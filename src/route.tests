@@ -1,15 +1,23 @@
 import ./parser
-import ./song { Mistake, Place }
+import ./song { Mistake, PassRange, Place }
+import ./verse_set { VerseSet }
 
-// Returns the names of the bars that each verse sings.
-fn orders(source: Str, max_steps: Count = 1000) -> List<Text> {
-  song = parser.parse(source)
+// Returns the names of the bars that each verse sings, or each chosen one.
+fn orders(source: Str, max_steps: Count = 1000, chosen: [Count] = []) -> List<Text> {
+  var song = parser.parse(source)
+  if not chosen.is_empty() {
+    song = song.shortened(VerseSet(chosen.map(verse => PassRange { first: verse, last: verse })))
+  }
+
   route = unfold(song, max_steps)
-  List.filled_by(song.verses, index => {
-    var steps = route.legs_in(index + 1).flat_map(leg => leg.steps)
-    if index + 1 == song.verses and route.coda is some(coda) { steps.extend(coda.steps) }
-    steps.filter_map(step => if step is :bar(at) { song.bar_at(at).name } else { none }).join(" ")
-  })
+  List
+    .filled_by(song.verses, index => index + 1)
+    .filter(verse => song.chosen.has(verse))
+    .map(verse => {
+      var steps = route.legs_in(verse).flat_map(leg => leg.steps)
+      if verse == song.last_sung and route.coda is some(coda) { steps.extend(coda.steps) }
+      steps.filter_map(step => if step is :bar(at) { song.bar_at(at).name } else { none }).join(" ")
+    })
 }
 
 // Returns those of the last verse.
@@ -211,4 +219,24 @@ test "of an endless loop and the limit, the one that an earlier verse meets is r
   verses = "(verses 9223372036854775807)"
   expect orders("{verses} A \{2. (D.C. al fine)}") fails Mistake { .. }
   expect orders("{verses} A \{last. (D.C. al fine)}") fails TooLong {}
+}
+
+test "only the chosen verses are sung, and the highest has the coda if it leaves for it" {
+  expect orders("(verses 4) A (to coda) (D.C. al coda) (coda) Z", chosen: [2, 3])
+    == ["A A", "A A Z"]
+
+  source = `(verses 4) {1. I} A (to coda) {2, 4. (D.C. al coda)} (coda) Z`
+  expect orders(source, chosen: [1]) == ["I A"]
+  expect orders(source, chosen: [2]) == ["A A Z"]
+  expect orders(source, chosen: [2, 3]) == ["A A", "A"]
+}
+
+test "a verse that isn't chosen takes no steps" {
+  (source, steps) = each(
+    (`(verses 5) |: A :|`, 8),
+    (`(verses 5) {1-2. A B C} D`, 8),
+    (`(verses 5) A (to coda) {4. (D.C. al coda)} (coda) Z`, 9),
+  )
+  expect orders(source, max_steps: steps, chosen: [2, 4]).size == 2
+  expect orders(source, max_steps: steps - 1, chosen: [2, 4]) fails TooLong {}
 }

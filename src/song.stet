@@ -64,6 +64,8 @@ pub data Jump { place: Place, at: Size, target: Size, until: Exit?, with_repeats
 // A position is an index into `items`. The coda is the items from `coda_at` on, which may be none.
 pub type Song {
   pub readonly verses: Count,
+  pub readonly chosen: VerseSet,  // The verses to sing, which is all of them until it's shortened.
+  pub readonly last_sung: Count,  // The highest of those. It stands in for the last verse.
   pub readonly items: List<Item>,
   pub readonly repeats: List<Repeat>,
   pub readonly jumps: List<Jump>,
@@ -108,7 +110,15 @@ pub fn Song.new(
   proved require every jump in jumps { is_outside_passages(passages, jump.target) }
   proved require every passage in passages { passage.end < coda_at }
 
-  Song { verses, items, repeats, jumps, passages, coda_at }
+  chosen = VerseSet([PassRange { first: 1, last: verses }])
+  Song { verses, chosen, last_sung: verses, items, repeats, jumps, passages, coda_at }
+}
+
+pub fn Song.shortened(self, take chosen: VerseSet) -> Song {
+  require chosen.highest() is some(highest) and highest <= @verses
+
+  last_sung = chosen.highest() else panic("a verse is chosen")
+  Song { ..self, chosen, last_sung }
 }
 
 // There's an ending at position `sign`, and position `at` is inside it.

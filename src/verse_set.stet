@@ -1,4 +1,5 @@
-// The verses that a passage is for. They're kept as ranges, since a song may have any number.
+// The verses that a passage is for, or that are chosen to be sung. They're kept as ranges, since a
+// song may have any number.
 import ./song { Count, PassRange }
 
 // The set has the verses from `first` to `last`, and `earlier` verses before them.
@@ -38,9 +39,17 @@ pub fn VerseSet.new(ranges: [PassRange]) -> VerseSet {
 fn VerseSet.extend_to(edit self, range: PassRange) {
   require range.first <= range.last
 
-  highest = @runs.last()?.last else 0
+  highest = @highest() else 0
   if range.last <= highest { return }
   @runs.push(Run { first: max(range.first, highest + 1), last: range.last, earlier: @count() })
+}
+
+pub fn VerseSet.highest(self) -> Count? { @runs.last()?.last }
+
+// The lowest verse of the set that's above this one.
+pub fn VerseSet.next_after(self, verse: Int) -> Count? {
+  run = try @runs.get(@runs.partition_point(earlier => earlier.last <= verse))
+  max(run.first, verse + 1)
 }
 
 // The last run that begins at or before this verse.
