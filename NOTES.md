@@ -34,9 +34,8 @@ With `--verses`, the highest chosen verse stands in for the last. It's the last 
   loop after those. A file that isn't UTF-8 is refused before any of it is read as a song.
 - If a song both loops and passes the limit on steps, whichever is met first, verse by verse, is
   reported. The limit's message names no verse.
-- A malformed `--verses` is refused before the song is read. One that runs backward or names a missing
-  verse is refused after the song's other mistakes, but before a loop or the limit on steps. Those two
-  are looked for in the whole song first, and then in the shortened one.
+- A bad `--verses` is refused after any mistake in the song's notation, but before a loop or the limit
+  on steps. Those two are looked for in the whole song first, and then in the shortened one.
 - `last-last` is a range, so it doesn't name a verse that stands in for the last.
 - With `--verses`, an unsung bar is given the reason that it has in the whole song.
 - Columns count characters, and a line ends with LF, CR LF or CR.

@@ -103,7 +103,7 @@ fn Layout.describe(self, song: Song, step: Step, verse: Count) -> Text {
     :go_back(repeat, pass) => "> repeat: pass {pass} of {song.repeats[repeat].passes}"
     :skip(passage) => "> skip the passage on line {song.passages[passage].place.line}"
     :leave(:fine) => "> fine"
-    :leave(:coda) => if verse == song.verses { "> to the coda" } else { "> to the next verse" }
+    :leave(:coda) => if verse == song.last_sung { "> to the coda" } else { "> to the next verse" }
   }
 }
 
@@ -139,11 +139,13 @@ pub fn print(song: Song, route: Route, has_cues: Bool) {
   claim io.printed() == text(song, route, has_cues)
 
   layout = Layout(song, has_cues)
-  for done in 0..song.verses {
+  var done = 0
+  while song.chosen.next_after(done) is some(verse) {
     invariant io.printed() == verses_text(layout, song, route, done)
 
-    layout.print_verse(song, route, done + 1)
+    layout.print_verse(song, route, verse)
+    done = verse
   }
 
-  if route.coda is some(coda) { layout.print_leg(song, coda, song.verses) }
+  if route.coda is some(coda) { layout.print_leg(song, coda, song.last_sung) }
 }

@@ -3,11 +3,12 @@ import cli
 import io
 import system
 import ./listing
-import ./parser
+import ./parser { BadChoice }
 import ./route { Route, TooLong }
 import ./song { Count, Mistake, Place, Song, mistake }
 import ./tokens
 import ./unsung
+import ./verse_set { VerseSet }
 
 const exit_unsung_bars: u8 = 1
 const exit_refused: u8 = 2
@@ -18,10 +19,14 @@ const exit_output_lost: u8 = 3
 data Options {
   file: cli.FileOrDash?,
   cues: Bool,  // also print each repeat, ending, jump, exit and skip as it's taken
+  verses: Text?,  // sing only these verses, as in 1,3-last
   max_steps: Count = 1_000_000,  // refuse a song as endless if it takes more steps than this
 }
 
-Options is cli.Cli { file as "FILE" }
+Options is cli.Cli { file as "FILE", verses as "--verses LIST" }
+
+// A song that's cut down to the chosen verses, and its route.
+data Shortened { song: Song, route: Route }
 
 fn read_source(file: cli.File?) -> Text {
   bytes = io.reader_or_stdin(file?.path()).read_all()
@@ -66,6 +71,12 @@ fn report_unsung(file: cli.File?, parsed: Song, sung: Route) -> u8 {
   if missed.is_empty() { 0 } else { exit_unsung_bars }
 }
 
+fn shorten(whole: Song, take chosen: VerseSet, max_steps: Count) -> Shortened {
+  short = whole.shortened(chosen)
+  sung = route.unfold(short, max_steps)
+  Shortened { song: short, route: sung }
+}
+
 fn perform(options: Options, file: cli.File?, source: Str) -> u8 {
   // A song that's refused prints no bars, and any other prints its route and nothing else.
   claim if fails { io.printed() == [] }
@@ -86,9 +97,16 @@ fn perform(options: Options, file: cli.File?, source: Str) -> u8 {
   }
 
   parsed = parser.parse(source)
-  sung = route.unfold(parsed, options.max_steps)
+  chosen = options.verses.map(list => parser.parse_choice(list, parsed.verses))
 
-  listing.print(parsed, sung, options.cues)
+  // Cutting verses hides no fault of the whole song, so its route is always worked out.
+  sung = route.unfold(parsed, options.max_steps)
+  shortened = chosen.map(verses => shorten(parsed, verses, options.max_steps))
+  match shortened {
+    some(short) => listing.print(short.song, short.route, options.cues)
+    none => listing.print(parsed, sung, options.cues)
+  }
+
   if Stdout.flush() is :failed(reason) {
     e = io.Error { path: "standard output", reason }
     return io.report(exit_output_lost, "unfold: the output is incomplete: {e}")
@@ -108,6 +126,7 @@ fn main() -> u8 {
   run(options, file) catch e {
     match e {
       Mistake(found) => print_at(file, found.place, "error: {found.message}")
+      BadChoice(found) => print_message("unfold: --verses: {found.message}")
       TooLong(_) => {
         reason = "the song takes more than {options.max_steps.with_commas()} steps"
         print_message(

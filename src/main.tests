@@ -226,6 +226,82 @@ test "a song with too many steps prints no bars" with scenarios {
   })
 }
 
+test "the chosen verses are sung in rising order, and the highest goes to the coda" with scenarios {
+  source =
+    "(verses 4)\nA \"one\" \"two\" \"three\" \"four\" (to coda)\nB (D.C. al coda)\n(coda) Z\n"
+  with_tool(() => {
+    expect run_command("--cues --verses 3,1,1", input: source) == printed([
+      "verse 1  A  one",
+      "verse 1  B",
+      "verse 1  > jump on line 3: back to the beginning, without repeats",
+      "verse 1  A  one",
+      "verse 1  > to the next verse",
+      "verse 3  A  three",
+      "verse 3  B",
+      "verse 3  > jump on line 3: back to the beginning, without repeats",
+      "verse 3  A  three",
+      "verse 3  > to the coda",
+      "verse 3  Z",
+    ])
+  })
+}
+
+test "a shortened song keeps the widths of its columns" with scenarios {
+  with_tool(() => {
+    expect run_command("--verses 2", input: "(verses 10)\n|: A [1. B] [2. C] :|\n")
+      == printed(["verse 2   A", "verse 2   B", "verse 2   A", "verse 2   C"])
+    expect run_command("--verses 2", input: `(verses 2) {1. Intro} A "la"`)
+      == printed(["verse 2  A      la"])
+  })
+}
+
+test "a bad list of verses prints no bars" with scenarios {
+  with_tool(() => {
+    write_file("hymn.song", hymn)
+    for (list, message) in [
+      ("1,4", "there is no verse 4: the song has 3"),
+      ("4-last", "there is no verse 4: the song has 3"),
+      ("0", "verses and passes are counted from 1"),
+      ("9223372036854775808", "9223372036854775808 is too large"),
+      ("last-2", "the verses 3-2 run backward"),
+      ("2-1", "the verses 2-1 run backward"),
+      ("", "expected a number, but found ''"),
+      (" ", "expected a number, but found ''"),
+      ("1,", "expected a number, but found ''"),
+      ("-1", "expected a number, but found ''"),
+      ("1.", "expected a number, but found '1.'"),
+      ("1 2", "expected a number, but found '1 2'"),
+      ("1-2-3", "expected a number, but found '2-3'"),
+      ("1\n", `expected a number, but found '1\x0a'`),
+      ("\u{1b}[8m", `expected a number, but found '\x1b[8m'`),
+    ] {
+      expect run_command("hymn.song --verses '{list}'") == refused("unfold: --verses: {message}")
+    }
+  })
+}
+
+test "cutting the verses at fault doesn't save a song" with scenarios {
+  with_tool(() => {
+    for source in [`(verses 2) A {2. A}`, `(verses 2) A {2. (D.C. al fine)}`, `(verses 9) A`] {
+      whole = run_command("--max-steps 9", input: source)
+      expect whole.exit_code == 2
+      expect run_command("--max-steps 9 --verses 1", input: source) == whole
+    }
+  })
+}
+
+test "the limit on steps applies to the shortened song by itself" with scenarios {
+  // The whole song takes 8 steps. Verse 1 takes 5 of them, and 4 more with the coda.
+  source = `(verses 2) A (to coda) {1. (D.C. al coda)} (coda) W X Y Z`
+  with_tool(() => {
+    expect run_command("--max-steps 8", input: source).exit_code == 1
+    expect run_command("--max-steps 9 --verses 1", input: source).stdout.ends_with("verse 1  Z\n")
+    expect run_command("--max-steps 8 --verses 1", input: source) == refused(
+      "<stdin>: error: the song takes more than 8 steps, so it counts as endless (see --max-steps)"
+    )
+  })
+}
+
 test "a reader that goes away ends the tool with 141" with scenarios {
   with_tool(() => {
     process = start_command("a.song")

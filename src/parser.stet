@@ -76,6 +76,22 @@ pub fn parse(source: Str) -> Song {
   parser.finish()
 }
 
+// A reason to refuse the verses that were chosen.
+pub data BadChoice { message: Text }
+
+// Reads the verses to sing, of a song that has this many. They're listed as a passage's are.
+pub fn parse_choice(list: Str, verses: Count) -> VerseSet {
+  claim terminates
+
+  place = Place { line: 1, column: 1 }  // The list isn't in the song, so no place is reported.
+  {
+    ranges = tokens.to_verse_ranges(list, place)
+    VerseSet(ranges.map(range => to_numbers(range, verses, place)))
+  } catch found {
+    fail BadChoice { message: found.message }
+  }
+}
+
 fn Parser.add(edit self, token: Token) {
   place = token.place
   if @is_between_endings() and token.symbol is not :ending_start(_) | :repeat_end | :passage_end {

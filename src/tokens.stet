@@ -171,6 +171,7 @@ fn read_passes(edit input: Scanner, place: Place) -> List<PassRange> {
 }
 
 const in_verses = ascii_set("0123456789,- \tlastLAST")
+const blanks = ascii_set(" \t")
 
 fn read_verses(edit input: Scanner, place: Place) -> List<VerseRange> {
   written = input.eat_while(in_verses)
@@ -182,15 +183,21 @@ fn read_verses(edit input: Scanner, place: Place) -> List<VerseRange> {
     fail mistake(place, `a passage's verses take just one dot, as in {1, 2. or {1-3.`)
   }
 
+  to_verse_ranges(written, place)
+}
+
+// Reads a list such as 1, 3-last.
+pub fn to_verse_ranges(written: Str, place: Place) -> List<VerseRange> {
   written.split(',').map(part => {
     (from, to) = part.cut('-')
-    VerseRange { from: to_verse(from.trim(), place), to: to_verse((to else from).trim(), place) }
+    VerseRange { from: to_verse(from, place), to: to_verse(to else from, place) }
   })
 }
 
 fn is_last(word: Str) -> Bool { word.equals_no_case_ascii("last") }
 
-fn to_verse(word: Str, place: Place) -> Verse {
+fn to_verse(written: Str, place: Place) -> Verse {
+  word = written.trim_chars(blanks)
   if is_last(word) { :last } else { :number(to_count(word, place)) }
 }
 
