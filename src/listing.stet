@@ -77,12 +77,14 @@ fn Layout.new(song: Song, has_cues: Bool) -> Layout {
   Layout { verse_width: "{song.verses}".size, name_width, has_cues }
 }
 
-// Says which of a bar's own verses this is: the first, the second and so on.
+// Says which of a bar's own verses this is: the first, the second and so on. A verse that only
+// sings the bar by standing in for the last has the last verse's words.
 fn nth_verse(song: Song, at: Size, verse: Count) -> Int {
   claim result == verses_so_far(song, at, verse)
 
   passage = passage_at(song.passages, at) else return verse
-  passage.verses.count_up_to(verse)
+  is_standing_in = verse == song.last_sung and not passage.verses.has(verse)
+  passage.verses.count_up_to(if is_standing_in { song.verses } else { verse })
 }
 
 fn Layout.describe_bar(self, bar: Bar, nth: Int) -> Text {

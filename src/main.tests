@@ -246,6 +246,38 @@ test "the chosen verses are sung in rising order, and the highest goes to the co
   })
 }
 
+test "a verse that stands in for the last has its own words, or else the last verse's"
+    with scenarios {
+  source = """
+    (verses 4)
+    A "one" "two" "three" "four"
+    \{1, 3-last. B "b1" "b3" "b4"}
+    \{1, last. Tag "early" "late"}
+    """
+  first = ["verse 1  A    one", "verse 1  B    b1", "verse 1  Tag  early"].join("\n")
+  with_tool(() => {
+    expect run_command("--verses 1", input: source) == printed([first])
+    expect run_command("--verses '1, 2'", input: source)
+      == printed([first, "verse 2  A    two", "verse 2  Tag  late"])
+    expect run_command("--verses Last,2", input: source) == printed([
+      "verse 2  A    two",
+      "verse 4  A    four",
+      "verse 4  B    b4",
+      "verse 4  Tag  late",
+    ])
+  })
+}
+
+test "a song that only loops once it's shortened prints no bars" with scenarios {
+  source = `(verses 3) A {3. (fine)} {last. (D.C. al fine)}`
+  reason = "singers come back to this jump without being able to leave at a (fine)"
+  with_tool(() => {
+    expect run_command("--verses 1,3", input: source).exit_code == 0
+    expect run_command("--verses 1,2", input: source)
+      == refused("<stdin>:1:33: error: endless loop: {reason} in verse 2")
+  })
+}
+
 test "a shortened song keeps the widths of its columns" with scenarios {
   with_tool(() => {
     expect run_command("--verses 2", input: "(verses 10)\n|: A [1. B] [2. C] :|\n")
@@ -455,6 +487,13 @@ test "the README's hymn" with scenarios {
       "verse 3  A        Morning comes",
       "verse 3  Refrain  Wake us now",
       "verse 3  Amen     Amen",
+    ])
+    expect run_command("--verses 1-2 hymn.song") == printed([
+      "verse 1  Intro",
+      "verse 1  A        Day is done",
+      "verse 2  A        Stars appear",
+      "verse 2  Refrain  Keep us still",
+      "verse 2  Amen     Amen",
     ])
   })
 }

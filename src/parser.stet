@@ -11,7 +11,7 @@ import ./verse_set { VerseSet }
 type OpenEnding { place: Place, at: Size }
 
 // A passage whose } is still to come.
-type OpenPassage { place: Place, start: Size, verses: VerseSet }
+type OpenPassage { place: Place, start: Size, verses: VerseSet, lists_last: Bool }
 
 // A repeat while it's being read. It has an `end` once its closing sign has been found.
 type Draft {
@@ -219,13 +219,14 @@ fn Parser.open_passage(edit self, ranges: [VerseRange], place: Place) {
   }
 
   verses = VerseSet(ranges.map(range => to_numbers(range, @verses else 1, place)))
-  @unclosed = OpenPassage { place, start: @items.size, verses }
+  lists_last = ranges.has(VerseRange { from: :last, to: none })
+  @unclosed = OpenPassage { place, start: @items.size, verses, lists_last }
   @items.push(:passage_start(@passages.size))
 }
 
 fn to_numbers(range: VerseRange, verses: Count, place: Place) -> PassRange {
   first = to_number(range.from, verses, place)
-  last = to_number(range.to, verses, place)
+  last = to_number(range.to else range.from, verses, place)
   if last < first {
     fail mistake(place, "the verses {first}-{last} run backward")
   }
@@ -253,6 +254,7 @@ fn Parser.close_passage(edit self, place: Place) {
     start: open.start,
     end: @items.size,
     verses: open.verses,
+    lists_last: open.lists_last,
   })
 
   @items.push(:passage_end)

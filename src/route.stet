@@ -162,7 +162,7 @@ fn advance(song: Song, verse: Count, edit at: Size, edit passes: Passes) -> Step
     }
     :exit(exit) => if passes.allow_exit(song, exit, here) { :leave(exit) } else { none }
     :passage_start(passage) => {
-      if song.passages[passage].verses.has(verse) { return none }
+      if song.is_sung_in(song.passages[passage], verse) { return none }
       at = song.passages[passage].end + 1
       :skip(passage)
     }
@@ -187,7 +187,7 @@ fn jumps_in(song: Song, verse: Count) -> List<Jump> {
   claim result == rules.jumps_of(song, verse)
 
   song.jumps.filter(jump => if passage_at(song.passages, jump.at) is some(passage) {
-    passage.verses.has(verse)
+    song.is_sung_in(passage, verse)
   } else {
     true
   })

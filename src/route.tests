@@ -240,3 +240,11 @@ test "a verse that isn't chosen takes no steps" {
   expect orders(source, max_steps: steps, chosen: [2, 4]).size == 2
   expect orders(source, max_steps: steps - 1, chosen: [2, 4]) fails TooLong {}
 }
+
+test "last by itself names the highest chosen verse, and no number or range does" {
+  alone = each("last", "LAST", "1, last", "4-last, last")
+  expect orders("(verses 4) A \{{alone}. Z (D.C.)}", chosen: [2, 3]) == ["A", "A Z A Z"]
+
+  fixed = each("4", "4-last", "last-4", "last-last")
+  expect orders("(verses 4) A \{{fixed}. Z (D.C.)}", chosen: [2, 3]) == ["A", "A"]
+}

@@ -44,8 +44,9 @@ pub table Exit | mark: Str {
   fine         | "(fine)"
 }
 
-// Only these verses sing what's between the braces at positions `start` and `end`.
-pub data Passage { place: Place, start: Size, end: Size, verses: VerseSet }
+// Only these verses sing what's between the braces at positions `start` and `end`. But if it
+// `lists_last` by itself, and not just in a range, so does a verse that stands in for the last.
+pub data Passage { place: Place, start: Size, end: Size, verses: VerseSet, lists_last: Bool }
 
 // A `passage` is an index into the song's passages. Its closing brace takes up a position, which
 // tells a jump that's last in the passage from one that comes just after it.
@@ -238,6 +239,10 @@ pub fn passage_at(passages: [Passage], at: Size) -> read Passage? {
 
   passage = try passages.get(passages.partition_point(earlier => earlier.end < at))
   if passage.start < at { passage } else { none }
+}
+
+pub fn Song.is_sung_in(self, passage: Passage, verse: Count) -> Bool {
+  passage.verses.has(verse) or (passage.lists_last and verse == @last_sung)
 }
 
 pub fn Song.bar_at(self, at: Size) -> read Bar {

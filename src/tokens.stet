@@ -25,8 +25,9 @@ pub data JumpWords { segno: Count?, until: Exit?, with_repeats: Bool }
 
 pub type Verse = number(Count) | last
 
-// Only the parser knows which verse is the last, so this may still run backward.
-pub data VerseRange { from: Verse, to: Verse }
+// A verse that's listed by itself has no `to`. Only the parser knows which verse is the last, so
+// this may still run backward.
+pub data VerseRange { from: Verse, to: Verse? }
 
 pub data Token { symbol: Symbol, place: Place }
 
@@ -190,7 +191,7 @@ fn read_verses(edit input: Scanner, place: Place) -> List<VerseRange> {
 pub fn to_verse_ranges(written: Str, place: Place) -> List<VerseRange> {
   written.split(',').map(part => {
     (from, to) = part.cut('-')
-    VerseRange { from: to_verse(from, place), to: to_verse(to else from, place) }
+    VerseRange { from: to_verse(from, place), to: to.map(end => to_verse(end, place)) }
   })
 }
 
