@@ -4,11 +4,10 @@ import io
 import system
 import ./listing
 import ./parser { BadChoice }
-import ./route { Route, TooLong }
+import ./route { Route, Shortened, TooLong }
 import ./song { Count, Mistake, Place, Song, mistake }
 import ./tokens
 import ./unsung
-import ./verse_set { VerseSet }
 
 const exit_unsung_bars: u8 = 1
 const exit_refused: u8 = 2
@@ -24,9 +23,6 @@ data Options {
 }
 
 Options is cli.Cli { file as "FILE", verses as "--verses LIST" }
-
-// A song that's cut down to the chosen verses, and its route.
-data Shortened { song: Song, route: Route }
 
 fn read_source(file: cli.File?) -> Text {
   bytes = io.reader_or_stdin(file?.path()).read_all()
@@ -49,18 +45,18 @@ fn print_at(file: cli.File?, place: Place, message: Str) {
 }
 
 // Returns the exit code.
-fn report_unsung(file: cli.File?, parsed: Song, sung: Route) -> u8 {
+fn report_unsung(file: cli.File?, parsed: Song, sung: Route, shortened: Shortened?) -> u8 {
   // Each unsung bar is reported once, in written order, at its own place.
-  claim print_at.calls.size == unsung.find(parsed, sung).size
+  claim print_at.calls.size == unsung.find(parsed, sung, shortened).size
   claim before print_at(_, place, _) {
-    unsung.find(parsed, sung).get(print_at.calls.size) is some(at)
+    unsung.find(parsed, sung, shortened).get(print_at.calls.size) is some(at)
       and parsed.items.get(at) is some(:bar(bar))
       and place == bar.place
   }
 
   claim result == if print_at.calls.size == 0 { 0 } else { 1 }
 
-  missed = unsung.find(parsed, sung)
+  missed = unsung.find(parsed, sung, shortened)
   reach = unsung.Reach(parsed, sung)
   for at in missed {
     bar = parsed.bar_at(at)
@@ -69,12 +65,6 @@ fn report_unsung(file: cli.File?, parsed: Song, sung: Route) -> u8 {
   }
 
   if missed.is_empty() { 0 } else { exit_unsung_bars }
-}
-
-fn shorten(whole: Song, take chosen: VerseSet, max_steps: Count) -> Shortened {
-  short = whole.shortened(chosen)
-  sung = route.unfold(short, max_steps)
-  Shortened { song: short, route: sung }
 }
 
 fn perform(options: Options, file: cli.File?, source: Str) -> u8 {
@@ -86,7 +76,7 @@ fn perform(options: Options, file: cli.File?, source: Str) -> u8 {
   }
 
   // Unless that output is lost, the bars off the same route are reported, and decide the exit code.
-  claim before report_unsung(_, parsed, sung) {
+  claim before report_unsung(_, parsed, sung, _) {
     parsed == parser.parse(source) and sung == route.unfold(parsed, options.max_steps)
   }
 
@@ -101,7 +91,7 @@ fn perform(options: Options, file: cli.File?, source: Str) -> u8 {
 
   // Cutting verses hides no fault of the whole song, so its route is always worked out.
   sung = route.unfold(parsed, options.max_steps)
-  shortened = chosen.map(verses => shorten(parsed, verses, options.max_steps))
+  shortened = chosen.map(verses => route.shorten(parsed, verses, options.max_steps))
   match shortened {
     some(short) => listing.print(short.song, short.route, options.cues)
     none => listing.print(parsed, sung, options.cues)
@@ -112,7 +102,7 @@ fn perform(options: Options, file: cli.File?, source: Str) -> u8 {
     return io.report(exit_output_lost, "unfold: the output is incomplete: {e}")
   }
 
-  report_unsung(file, parsed, sung)
+  report_unsung(file, parsed, sung, shortened)
 }
 
 fn run(options: Options, file: cli.File?) -> u8 {

@@ -278,6 +278,26 @@ test "a song that only loops once it's shortened prints no bars" with scenarios 
   })
 }
 
+test "cutting verses brings no new report, and keeps the old ones" with scenarios {
+  source = `(verses 3) {1. I} A (to coda) {3. (D.C. al coda) B} (coda) Z`
+  with_tool(() => {
+    expect run_command("--verses 2", input: source) == CommandResult {
+      exit_code: 1,
+      stdout: "verse 2  A\n",
+      stderr: "<stdin>:1:50: bar B is never sung: none of its verses reaches it\n",
+    }
+  })
+}
+
+test "a bar that only the shortened song sings isn't reported" with scenarios {
+  source = `(verses 2) A (to coda) {1. (D.C. al coda)} (coda) Z`
+  with_tool(() => {
+    expect run_command("", input: source).stderr.contains("bar Z is never sung")
+    expect run_command("--verses 1", input: source)
+      == printed(["verse 1  A", "verse 1  A", "verse 1  Z"])
+  })
+}
+
 test "a shortened song keeps the widths of its columns" with scenarios {
   with_tool(() => {
     expect run_command("--verses 2", input: "(verses 10)\n|: A [1. B] [2. C] :|\n")

@@ -4,6 +4,7 @@ part proofs/route
 import ./harms
 import ./rules
 import ./song { Count, Exit, Jump, Mistake, Repeat, Song, mistake, passage_at }
+import ./verse_set { VerseSet }
 
 pub type Step =
   | bar(at: Size)
@@ -345,4 +346,13 @@ pub fn unfold(song: Song, max_steps: Count) -> Route {
   }
 
   Route { verses, coda }
+}
+
+// A song that's cut down to the chosen verses, and its route.
+pub data Shortened { song: Song, route: Route }
+
+pub fn shorten(whole: Song, take chosen: VerseSet, max_steps: Count) -> Shortened {
+  short = whole.shortened(chosen)
+  route = unfold(short, max_steps)
+  Shortened { song: short, route }
 }

@@ -1,6 +1,6 @@
 // Finds the bars that nobody ever sings. They're the bars that are on no verse's route.
 import ./harms
-import ./route { Leg, Route }
+import ./route { Leg, Route, Shortened }
 import ./rules
 import ./song { Count, Song, is_in_passage, passage_at }
 
@@ -21,16 +21,22 @@ spec fn sings(route: Route, at: Size) -> Bool {
     or (route.coda is some(coda) and coda.steps.has(:bar(at)))
 }
 
-// Returns the positions of those bars, in written order.
-pub fn find(song: Song, route: Route) -> List<Size> {
+// Returns the positions of those bars, in written order. `route` is the whole song's, so a bar
+// isn't unsung for being cut. A verse that stands in for the last may sing bars that aren't on it.
+pub fn find(song: Song, route: Route, shortened: Shortened?) -> List<Size> {
   claim terminates
   claim every at: Size {
-    result.has(at) == (song.items.get(at) is some(:bar(_)) and not sings(route, at))
+    result.has(at)
+      == (song.items.get(at) is some(:bar(_))
+        and not sings(route, at)
+        and if shortened is some(short) { not sings(short.route, at) })
   }
 
   claim every i in 1..result.size { result[i - 1] < result[i] }
 
-  sung = sung_bars(route)
+  var sung = sung_bars(route)
+  if shortened is some(short) { sung.add_all(sung_bars(short.route)) }
+
   var unsung = List<Size>()
   for at, item in song.items {
     if item is :bar(_) and not sung.has(at) { unsung.push(at) }
