@@ -430,6 +430,74 @@ test "so does a fixed set of songs with passages" with scenarios {
   with_tool(() => compare_fixed_set(true, unsung.Reason.all))
 }
 
+// What a cut does to a song, besides leaving verses out.
+type Effect = refused_anyway | new_loop | fewer_reports | new_close | nothing
+
+fn lines_in(verse: Int, outcome: CommandResult) -> List<Str> {
+  outcome.stdout.lines().filter(line => line.starts_with("verse {verse} "))
+}
+
+// Runs a made-up song with some of its verses, and compares it with the model and the whole song.
+fn compare_shortened(seed: u64, has_passages: Bool) -> Effect {
+  sample = model.compose(seed, has_passages)
+  source = model.lay_out(sample.tokens(seed), seed).source
+  whole = run_command("--cues", input: source)
+  expect run_command("--cues --verses last,1-last", input: source) == whole
+
+  (short, list) = sample.shortened(seed)
+  outcome = run_command("--verses '{list}'", input: source)
+  if whole.exit_code == 2 {
+    expect outcome == whole
+    return :refused_anyway
+  }
+
+  stdout = short.listing() else {
+    verse = short.first_endless_verse() else panic("the song never ends")
+    expect outcome.exit_code == 2 and outcome.stdout == ""
+    expect outcome.stderr.contains("error: endless loop")
+    expect outcome.stderr.ends_with(") in verse {verse}\n")
+    return :new_loop
+  }
+
+  // A report's third word is the name of its bar.
+  reports = whole.stderr.lines().filter(line => not short.sings(line.words().list()[2]))
+  stderr = reports.map(line => "{line}\n").join("")
+  expect outcome == CommandResult { exit_code: if stderr == "" { 0 } else { 1 }, stdout, stderr }
+
+  cued = run_command("--cues --verses '{list}'", input: source)
+  highest = short.chosen[short.chosen.size - 1]
+  earlier = short.chosen[..short.chosen.size - 1].flat_map(verse => lines_in(verse, whole))
+  expect cued.stdout.lines() == earlier + lines_in(highest, cued)
+
+  // Each of the two songs has to be within the limit by itself.
+  steps =
+    max(sample.verses + whole.stdout.lines().size, short.chosen.size + cued.stdout.lines().size)
+  expect run_command("--verses '{list}' --max-steps {steps}", input: source) == outcome
+  expect run_command("--verses '{list}' --max-steps {steps - 1}", input: source).exit_code == 2
+
+  if stderr != whole.stderr { return :fewer_reports }
+  if lines_in(highest, cued) == lines_in(highest, whole) { :nothing } else { :new_close }
+}
+
+test "any song is shortened as the model shortens it" (seed: u64) with scenarios {
+  with_tool(() => {
+    for has_passages in [false, true] { _ = compare_shortened(seed, has_passages) }
+  })
+}
+
+test "a fixed set of shortened songs matches the model, and has varied outcomes" with scenarios {
+  set_time_limit(120s)
+  with_tool(() => {
+    var effects = List<Effect>()
+    for seed in 0..1000 { effects.push(compare_shortened(u64(seed), seed % 8 > 0)) }
+
+    // Only about one made-up song in 20,000 has a new loop, so that has an example of its own.
+    for effect in [Effect.refused_anyway, :fewer_reports, :new_close, :nothing] {
+      expect effects.count(found => found == effect) >= 5
+    }
+  })
+}
+
 const pieces: List<Text> = [
   "A",
   "B",

@@ -11,23 +11,33 @@ type Piece = mark(Mark) | repeat(Repeat) | passage(Passage)
 pub data Bar { name: Text, words: List<Text>, only_in: List<Int>? }
 data Jump { id: Int, segno: Int?, until: Text?, with_repeats: Bool }
 data Ending { passes: List<Int>, pieces: List<Piece> }
-data Passage { verses: List<Int>, pieces: List<Piece> }
+data Passage { verses: List<Int>, lists_last: Bool, pieces: List<Piece> }
 data Repeat { shared: List<Piece>, endings: List<Ending>, passes: Int, is_always: Bool }
 
-pub type Sample { pub verses: Int, music: List<Piece>, coda: List<Piece> }
+// The `chosen` verses are in rising order.
+pub type Sample { pub verses: Int, pub chosen: List<Int>, music: List<Piece>, coda: List<Piece> }
 
 // A verse's copy of the song has its own passages without braces, and the others rubbed out.
-fn copy_for(verse: Int, pieces: [Piece]) -> List<Piece> {
+fn copy_for(verse: Int, is_last: Bool, pieces: [Piece]) -> List<Piece> {
   var kept = List<Piece>()
   for piece in pieces {
     match piece {
       :mark(_) => kept.push(piece)
-      :passage(passage) if passage.verses.has(verse) => kept += copy_for(verse, passage.pieces)
+      :passage(passage) if passage.verses.has(verse) or (is_last and passage.lists_last) => {
+        kept += copy_for(verse, is_last, passage.pieces)
+      }
       :passage(_) => kept.push(:mark(:smudge))
       :repeat(repeat) => {
-        endings =
-          repeat.endings.map(ending => Ending { ..ending, pieces: copy_for(verse, ending.pieces) })
-        kept.push(:repeat(Repeat { ..repeat, shared: copy_for(verse, repeat.shared), endings }))
+        endings = repeat.endings.map(ending => Ending {
+          ..ending,
+          pieces: copy_for(verse, is_last, ending.pieces),
+        })
+
+        kept.push(:repeat(Repeat {
+          ..repeat,
+          shared: copy_for(verse, is_last, repeat.shared),
+          endings,
+        }))
       }
     }
   }
@@ -77,7 +87,8 @@ fn bars_in(pieces: [Piece]) -> List<Bar> {
 
 // Returns the marks that a verse goes past, or none if it never ends.
 fn Sample.sing_verse(self, verse: Int) -> List<Mark>? {
-  music = copy_for(verse, @music)
+  is_last = @chosen.last() == verse
+  music = copy_for(verse, is_last, @music)
   var passed = List<Mark>(), taken = List<Jump>(), marks = written_out(music, true), at = 0
   while at < marks.size {
     mark = copy marks[at]
@@ -86,7 +97,7 @@ fn Sample.sing_verse(self, verse: Int) -> List<Mark>? {
     match mark {
       :bar(_) | :skipped(_) | :smudge | :segno(_) => {}
       :exit(kind) => if taken.last() is some(jump) and jump.until == kind {
-        if kind != "coda" or verse != @verses { return passed }
+        if kind != "coda" or not is_last { return passed }
         marks = written_out(@coda, jump.with_repeats)
         at = 0
       }
@@ -108,12 +119,15 @@ fn Sample.sing_verse(self, verse: Int) -> List<Mark>? {
 pub fn Sample.listing(self, has_skips: Bool = false) -> Text? {
   name_width = (bars_in(@music) + bars_in(@coda)).map(bar => width(bar.name)).max() else 0
   var listing = ""
-  for verse in 1..=@verses {
+  for verse in @chosen {
     label = "verse {verse}{if verse < 10 and @verses >= 10 { " " } else { "" }}"
     for mark in try @sing_verse(verse) {
       if has_skips and mark is :smudge { listing.add("{label}  > skip the passage\n") }
       :bar(bar) = mark else continue
-      earlier = bar.only_in.map(verses => verses.count(other => other < verse)) else (verse - 1)
+
+      // A verse that the passage doesn't name is standing in for the last.
+      earlier =
+        bar.only_in.map(verses => verses.find(verse) else (verses.size - 1)) else (verse - 1)
       words = bar.words.get(if bar.words.size == 1 { 0 } else { earlier }) else ""
       listing.add("{label}  {bar.name}")
       if words != "" {
@@ -131,7 +145,14 @@ pub fn Sample.listing(self, has_skips: Bool = false) -> Text? {
 fn width(name: Str) -> Int { name.char_count() + name.count("歌") }
 
 pub fn Sample.first_endless_verse(self) -> Int? {
-  List.filled_by(@verses, index => index + 1).first_where(verse => @sing_verse(verse) is none)
+  @chosen.first_where(verse => @sing_verse(verse) is none)
+}
+
+pub fn Sample.sings(self, name: Str) -> Bool {
+  @chosen.any(verse => {
+    passed = @sing_verse(verse) else panic("the song ends")
+    passed.any(mark => mark is :bar(bar) and bar.name == name)
+  })
 }
 
 // Returns the name of each bar that no verse sings, and the reason.
@@ -173,6 +194,14 @@ pub fn Sample.tokens(self, seed: u64) -> List<Text> {
   if not @coda.is_empty() or copyist.needs_coda or copyist.flips() { copyist.direction("coda") }
   copyist.write(@coda)
   copyist.tokens
+}
+
+// The same song with some of its verses chosen, and one of the ways to list them.
+pub fn Sample.shortened(self, seed: u64) -> (Sample, Text) {
+  var copyist = Copyist { rng: random.new(~seed), verses: @verses }
+  chosen = pick_verses(edit copyist.rng, @verses)
+  lists_last = chosen.has(@verses) and copyist.flips()
+  (Sample { ..self, chosen }, copyist.verse_list(chosen, lists_last))
 }
 
 type Copyist { rng: Rng, verses: Int, tokens: List<Text> = [], needs_coda: Bool = false }
@@ -240,20 +269,25 @@ fn Copyist.write_repeat(edit self, repeat: Repeat) {
   if repeat.is_always { @direction("always") }
 }
 
-// A verse may be named twice, and the last may be named by a word.
 fn Copyist.write_passage(edit self, passage: Passage) {
-  var list = @pass_list(passage.verses)
-  if @flips() {
-    list.add(",{passage.verses[@rng.below(passage.verses.size)]}")
-  }
-
-  if @flips() {
-    list = list.replace("{@verses}", if @flips() { "last" } else { "Last" })
-  }
-
+  list = @verse_list(passage.verses, passage.lists_last)
   @tokens.push("\{{list}.")
   @write(passage.pieces)
   @tokens.push("}")
+}
+
+// A verse may be named twice, and the last may be named by a word. That word only stands by itself
+// if the list is meant to have it so.
+fn Copyist.verse_list(edit self, verses: [Int], lists_last: Bool) -> Text {
+  word = if @flips() { "last" } else { "Last" }
+  numbered = if lists_last and @flips() { verses[..verses.size - 1] } else { verses }
+  if numbered.is_empty() { return word }
+
+  var list = @pass_list(numbered)
+  if @flips() { list.add(",{verses[@rng.below(verses.size)]}") }
+  if @flips() { list = list.replace("-{@verses}", "-{word}") }
+  if not lists_last { return list }
+  if @flips() { "{list}, {word}" } else { "{word},{list}" }
 }
 
 // Passes that follow each other may become a range, and the list may be written backward.
@@ -347,15 +381,22 @@ fn Composer.pieces(edit self, depth: Int, is_in_ending: Bool) -> List<Piece> {
   pieces
 }
 
+// At least one of the verses, in rising order.
+fn pick_verses(edit rng: Rng, all_verses: Int) -> List<Int> {
+  surely = 1 + rng.below(all_verses)
+  var verses = List<Int>()
+  for verse in 1..=all_verses {
+    if verse == surely or rng.below(3) == 0 { verses.push(verse) }
+  }
+
+  verses
+}
+
 // A passage for some of the verses, with these pieces in the middle of it.
 fn Composer.passage(edit self, depth: Int, middle: [Piece]) -> Piece {
   all_verses = @verses
-  surely = 1 + @rng.below(all_verses)
-  var verses = List<Int>()
-  for verse in 1..=all_verses {
-    if verse == surely or @rng.below(3) == 0 { verses.push(verse) }
-  }
-
+  verses = pick_verses(edit @rng, all_verses)
+  lists_last = verses.has(all_verses) and @rng.below(2) == 0
   @verses = verses.size
   @can_open_passage = false
   @only_in = verses
@@ -363,7 +404,7 @@ fn Composer.passage(edit self, depth: Int, middle: [Piece]) -> Piece {
   @verses = all_verses
   @can_open_passage = true
   @only_in = none
-  :passage(Passage { verses, pieces })
+  :passage(Passage { verses, lists_last, pieces })
 }
 
 // The endings share out the passes in any order, and sometimes one pass that never comes.
@@ -413,5 +454,5 @@ pub fn compose(seed: u64, has_passages: Bool) -> Sample {
   composer.verses = 1
   composer.can_open_passage = false
   coda = composer.pieces(2, false)
-  Sample { verses, music, coda }
+  Sample { verses, chosen: List.filled_by(verses, index => index + 1), music, coda }
 }
