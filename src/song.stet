@@ -242,7 +242,7 @@ pub fn passage_at(passages: [Passage], at: Size) -> read Passage? {
 }
 
 pub fn Song.is_sung_in(self, passage: Passage, verse: Count) -> Bool {
-  passage.verses.has(verse) or (passage.lists_last and verse == @last_sung)
+  (verse == @last_sung and passage.lists_last) or passage.verses.has(verse)
 }
 
 pub fn Song.bar_at(self, at: Size) -> read Bar {
