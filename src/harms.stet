@@ -172,8 +172,10 @@ pub spec fn is_harmless_verse(song: Song, verse: Count, legs: [Leg]) -> Bool {
 }
 
 pub spec fn is_harmless(song: Song, route: Route) -> Bool {
-  (every verse in 1..=song.verses { is_harmless_verse(song, verse, rules.legs_of(route, verse)) })
+  (every verse in 1..=song.verses {
+    if song.chosen.names(verse) { is_harmless_verse(song, verse, rules.legs_of(route, verse)) }
+  })
     and if route.coda is some(coda) {
-      is_harmless_leg(song, song.verses, coda, song.coda_at, song.items.size)
+      is_harmless_leg(song, song.last_sung, coda, song.coda_at, song.items.size)
     }
 }

@@ -1,21 +1,24 @@
 // Lays out the sung order, with a line for each bar, and if asked for, a cue for each turn.
+part proofs/listing
+
 import io
 import unicode
 import ./route { Leg, Route, Step }
 import ./rules
 import ./song { Bar, Count, Jump, Song, is_in_passage, passage_at }
 
-// All that's printed for a song: the legs for each verse in turn, and then the coda, once, as part
-// of the last verse.
+// All that's printed for a song: the legs for each chosen verse in turn, and then the coda, once,
+// as part of the highest.
 pub spec fn text(song: Song, route: Route, has_cues: Bool) -> [u8] {
   layout = Layout(song, has_cues)
   verses_text(layout, song, route, song.verses)
-    + if route.coda is some(coda) { leg_text(layout, song, coda, song.verses) } else { [] }
+    + if route.coda is some(coda) { leg_text(layout, song, coda, song.last_sung) } else { [] }
 }
 
 spec fn verses_text(layout: Layout, song: Song, route: Route, verses: Int) -> [u8] {
   if not 1 <= verses <= song.verses { return [] }
-  verses_text(layout, song, route, verses - 1) + verse_text(layout, song, route, verses)
+  verses_text(layout, song, route, verses - 1)
+    + if song.chosen.names(verses) { verse_text(layout, song, route, verses) } else { [] }
 }
 
 spec fn verse_text(layout: Layout, song: Song, route: Route, verse: Count) -> [u8] {
@@ -35,7 +38,11 @@ spec fn leg_text(layout: Layout, song: Song, leg: Leg, verse: Count) -> [u8] {
 // Only the wording of a cue, and the widths, are taken from the code.
 spec fn step_text(layout: Layout, song: Song, step: Step, verse: Count) -> [u8] {
   if step is :bar(at) and song.items.get(at) is some(:bar(bar)) {
-    return line_text(layout, verse, bar_text(layout, bar, verses_so_far(song, at, verse)))
+    return line_text(
+      layout,
+      verse,
+      bar_text(layout, bar, verses_so_far(song, at, words_verse(song, at, verse))),
+    )
   }
 
   if layout.has_cues {
@@ -43,6 +50,13 @@ spec fn step_text(layout: Layout, song: Song, step: Step, verse: Count) -> [u8] 
   } else {
     []
   }
+}
+
+// Whose words a verse sings. If it's only in a passage by standing in for the last, they're the
+// last's.
+spec fn words_verse(song: Song, at: Size, verse: Count) -> Count {
+  passage = song.passages.first_where(around => is_in_passage(around, at)) else return verse
+  if verse == song.last_sung and not passage.verses.names(verse) { song.verses } else { verse }
 }
 
 // How many of the verses from 1 to this one the bar at this position is for.
@@ -80,7 +94,7 @@ fn Layout.new(song: Song, has_cues: Bool) -> Layout {
 // Says which of a bar's own verses this is: the first, the second and so on. A verse that only
 // sings the bar by standing in for the last has the last verse's words.
 fn nth_verse(song: Song, at: Size, verse: Count) -> Int {
-  claim result == verses_so_far(song, at, verse)
+  claim result == verses_so_far(song, at, words_verse(song, at, verse))
 
   passage = passage_at(song.passages, at) else return verse
   is_standing_in = verse == song.last_sung and not passage.verses.has(verse)
@@ -143,11 +157,14 @@ pub fn print(song: Song, route: Route, has_cues: Bool) {
   layout = Layout(song, has_cues)
   var done = 0
   while song.chosen.next_after(done) is some(verse) {
+    invariant 0 <= done <= song.verses
     invariant io.printed() == verses_text(layout, song, route, done)
 
+    proof cut_verses_have_no_text(layout, song, route, done, verse - 1)
     layout.print_verse(song, route, verse)
     done = verse
   }
 
+  proof cut_verses_have_no_text(layout, song, route, done, song.verses)
   if route.coda is some(coda) { layout.print_leg(song, coda, song.last_sung) }
 }

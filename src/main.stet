@@ -70,14 +70,34 @@ fn report_unsung(file: cli.File?, parsed: Song, sung: Route, shortened: Shortene
 fn perform(options: Options, file: cli.File?, source: Str) -> u8 {
   // A song that's refused prints no bars, and any other prints its route and nothing else.
   claim if fails { io.printed() == [] }
-  claim if parser.parse(source) returns parsed
+  claim if options.verses is none
+      and parser.parse(source) returns parsed
       and route.unfold(parsed, options.max_steps) returns sung {
     succeeds and io.printed() == listing.text(parsed, sung, options.cues)
   }
 
-  // Unless that output is lost, the bars off the same route are reported, and decide the exit code.
-  claim before report_unsung(_, parsed, sung, _) {
-    parsed == parser.parse(source) and sung == route.unfold(parsed, options.max_steps)
+  // With --verses, that's the shortened song's route, and both songs have to be accepted.
+  claim if options.verses is some(list)
+      and parser.parse(source) returns parsed
+      and parser.parse_choice(list, parsed.verses) returns chosen
+      and route.unfold(parsed, options.max_steps) returns _
+      and route.shorten(parsed, chosen, options.max_steps) returns short {
+    succeeds and io.printed() == listing.text(short.song, short.route, options.cues)
+  }
+
+  claim if succeeds {
+    parser.parse(source) returns parsed and route.unfold(parsed, options.max_steps) returns _
+  }
+
+  // Unless that output is lost, the bars off those routes are reported, and decide the exit code.
+  claim before report_unsung(_, parsed, sung, shortened) {
+    parsed == parser.parse(source)
+      and sung == route.unfold(parsed, options.max_steps)
+      and match options.verses {
+        some(list) => shortened
+          == route.shorten(parsed, parser.parse_choice(list, parsed.verses), options.max_steps)
+        none => shortened is none
+      }
   }
 
   claim report_unsung.calls.size <= 1

@@ -70,6 +70,7 @@ type Parser {
 
 pub fn parse(source: Str) -> Song {
   claim terminates
+  claim if succeeds { result.is_whole() }
 
   var parser = Parser {}
   tokens.each_token(source, token => parser.add(token))

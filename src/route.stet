@@ -223,7 +223,7 @@ fn sing_verse(song: Song, verse: Count, edit budget: Budget) -> List<Leg> {
     if rules.is_verse_within(song, verse, whole, old budget.left) { succeeds }
   }
 
-  times = if song.passages.is_empty() { song.chosen.count() } else { 1 }
+  times = if song.passages.is_empty() { song.chosen.count_up_to(song.last_sung) } else { 1 }
   jumps = jumps_in(song, verse)
   budget.spend(times)
   opening = Stretch { verse, from: 0, to: stop_before(song, jumps, 0), after: none, times }
@@ -273,7 +273,9 @@ pub fn unfold(song: Song, max_steps: Count) -> Route {
   // The route is the one that the rules give, step for step, even for verses that share their legs.
   claim if succeeds { rules.is_route(song, result) }
   claim if succeeds {
-    every verse in 1..=song.verses { rules.is_verse(song, verse, rules.legs_of(result, verse)) }
+    every verse in 1..=song.verses {
+      if song.chosen.names(verse) { rules.is_verse(song, verse, rules.legs_of(result, verse)) }
+    }
   } by {
     rules.each_verse_has_its_legs(song, result, verse)
   }
@@ -288,9 +290,11 @@ pub fn unfold(song: Song, max_steps: Count) -> Route {
   claim if succeeds {
     every index, legs in result.verses {
       jumps = rules.jumps_of(song, index + 1)
-      1 <= legs.size <= jumps.size + 1
-        and legs[0].after is none
-        and every i in 1..legs.size { legs[i].after == jumps[i - 1] }
+      if not rules.is_cut(song, index + 1) {
+        1 <= legs.size <= jumps.size + 1
+          and legs[0].after is none
+          and every i in 1..legs.size { legs[i].after == jumps[i - 1] }
+      }
     }
   }
 
@@ -303,7 +307,7 @@ pub fn unfold(song: Song, max_steps: Count) -> Route {
 
   // The coda is sung if, and only if, the last verse ends by leaving for it.
   claim if succeeds {
-    rules.legs_of(result, song.verses).last() is some(last)
+    rules.legs_of(result, song.last_sung).last() is some(last)
       and (result.coda is not none) == harms.leaves_at(last, :coda)
   }
 
@@ -315,7 +319,8 @@ pub fn unfold(song: Song, max_steps: Count) -> Route {
   }
 
   claim if succeeds and result.coda is some(coda) {
-    coda.after == rules.legs_of(result, song.verses).last()?.after and harms.obeys_jump(song, coda)
+    coda.after == rules.legs_of(result, song.last_sung).last()?.after
+      and harms.obeys_jump(song, coda)
   }
 
   // A verse has nothing from a passage that doesn't name it. None of its bars or passes is left
@@ -352,6 +357,12 @@ pub fn unfold(song: Song, max_steps: Count) -> Route {
 pub data Shortened { song: Song, route: Route }
 
 pub fn shorten(whole: Song, take chosen: VerseSet, max_steps: Count) -> Shortened {
+  claim if succeeds {
+    result.song.is_cut_from(whole, chosen) and result.route == unfold(result.song, max_steps)
+  }
+
+  claim if unfold(whole.shortened(chosen), max_steps) returns _ { succeeds }
+
   short = whole.shortened(chosen)
   route = unfold(short, max_steps)
   Shortened { song: short, route }

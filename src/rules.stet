@@ -3,9 +3,10 @@
 part proofs/rules
 
 import ./route { Leg, Route, Step }
-import ./song { Count, Ending, Jump, Repeat, Song, is_rubbed_out }
+import ./song { Count, Ending, Jump, Repeat, Song, is_rubbed_out, names_verse }
 
-// Each verse has its legs, and the only way into the coda is for the last verse to leave for it.
+// Each chosen verse has its legs, and the only way into the coda is for the highest of them to
+// leave for it.
 pub spec fn is_route(song: Song, route: Route) -> Bool {
   if route.verses.size != distinct_verses(song) or not are_first_verses(song, route.verses) {
     return false
@@ -16,13 +17,18 @@ pub spec fn is_route(song: Song, route: Route) -> Bool {
     none => after?.until != :coda
     some(coda) => after?.until == :coda
       and coda.after == after
-      and is_leg(song, song.verses, coda, song.coda_at, song.items.size)
+      and is_leg(song, song.last_sung, coda, song.coda_at, song.items.size)
   }
 }
 
 // In a song with no passages, the first verse stands for them all.
 pub spec fn distinct_verses(song: Song) -> Count {
-  if song.passages.size == 0 { 1 } else { song.verses }
+  if song.passages.size == 0 { 1 } else { song.last_sung }
+}
+
+// This one of the distinct verses stands for none that's chosen.
+pub spec fn is_cut(song: Song, verse: Int) -> Bool {
+  song.passages.size > 0 and not song.chosen.names(verse)
 }
 
 pub spec fn legs_of(route: Route, verse: Count) -> [Leg] {
@@ -31,8 +37,9 @@ pub spec fn legs_of(route: Route, verse: Count) -> [Leg] {
 }
 
 pub spec fn are_first_verses(song: Song, verses: [List<Leg>]) -> Bool {
-  verses.size <= distinct_verses(song)
-    and every index, legs in verses { is_verse(song, index + 1, legs) }
+  verses.size <= distinct_verses(song) and every index, legs in verses {
+    if is_cut(song, index + 1) { legs.size == 0 } else { is_verse(song, index + 1, legs) }
+  }
 }
 
 // A verse takes its jumps in the order that they're written, up to the first that asks for an exit.
@@ -72,9 +79,9 @@ pub spec fn steps_in_legs(song: Song, legs: [Leg]) -> Int {
   legs.sum(leg => times_sung(song) + leg.steps.size * times_sung(song))
 }
 
-// How many verses each of the distinct ones stands for.
+// How many verses each of the distinct ones stands for, unless it's cut.
 pub spec fn times_sung(song: Song) -> Count {
-  if song.passages.size == 0 { song.verses } else { 1 }
+  if song.passages.size == 0 { song.chosen.named_up_to(song.last_sung) } else { 1 }
 }
 
 pub spec fn are_first_legs(song: Song, verse: Count, legs: [Leg]) -> Bool {
@@ -152,7 +159,9 @@ pub spec fn step_at(song: Song, verse: Count, after: Jump?, steps: [Step], at: S
     :exit(exit) => if after?.until == exit and is_last_time(song, after, steps, at) {
       return :leave(exit)
     }
-    :passage_start(index) => if not song.passages[index].verses.names(verse) { return :skip(index) }
+    :passage_start(index) => if not names_verse(song, song.passages[index], verse) {
+      return :skip(index)
+    }
     :passage_end => {}
     :repeat_end(index) => {
       pass = current_pass(song, after, steps, index)

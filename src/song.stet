@@ -73,6 +73,7 @@ pub type Song {
   pub readonly passages: List<Passage>,
   pub readonly coda_at: Size,
 } where coda_at <= items.size, every jump in jumps { jump.at <= coda_at }
+  claim @chosen.highest() == @last_sung and @last_sung <= @verses
   claim signs_match(@items, @repeats)
   claim is_nested(@items, @repeats)
   claim every jump in @jumps { is_outside_endings(@items, jump.target) }
@@ -110,13 +111,33 @@ pub fn Song.new(
   proved require passages_nest(items, repeats, passages)
   proved require every jump in jumps { is_outside_passages(passages, jump.target) }
   proved require every passage in passages { passage.end < coda_at }
+  claim result.is_whole()
 
   chosen = VerseSet([PassRange { first: 1, last: verses }])
   Song { verses, chosen, last_sung: verses, items, repeats, jumps, passages, coda_at }
 }
 
+pub spec fn Song.is_whole(self) -> Bool {
+  @last_sung == @verses and every verse in 1..=@verses { @chosen.names(verse) }
+}
+
+// This is the same song as `whole`, with these verses chosen.
+pub spec fn Song.is_cut_from(self, whole: Song, chosen: VerseSet) -> Bool {
+  @chosen == chosen and @has_music_of(whole)
+}
+
+pub spec fn Song.has_music_of(self, other: Song) -> Bool {
+  @verses == other.verses
+    and @items == other.items
+    and @repeats == other.repeats
+    and @jumps == other.jumps
+    and @passages == other.passages
+    and @coda_at == other.coda_at
+}
+
 pub fn Song.shortened(self, take chosen: VerseSet) -> Song {
   require chosen.highest() is some(highest) and highest <= @verses
+  claim result.is_cut_from(self, chosen)
 
   last_sung = chosen.highest() else panic("a verse is chosen")
   Song { ..self, chosen, last_sung }
@@ -224,10 +245,14 @@ pub spec fn passages_fit_endings(items: [Item], passages: [Passage]) -> Bool {
   }
 }
 
+pub spec fn names_verse(song: Song, passage: Passage, verse: Count) -> Bool {
+  passage.verses.names(verse) or (passage.lists_last and verse == song.last_sung)
+}
+
 // The position is in a passage that doesn't name this verse.
 pub spec fn is_rubbed_out(song: Song, verse: Count, at: Int) -> Bool {
   any passage in song.passages {
-    is_in_passage(passage, at) and not passage.verses.names(verse)
+    is_in_passage(passage, at) and not names_verse(song, passage, verse)
   }
 }
 

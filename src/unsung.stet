@@ -114,7 +114,8 @@ spec fn leaves_for_coda(legs: [Leg]) -> Bool {
 // Says why the bar at this position, which `find` returned, is never sung.
 pub fn reason(song: Song, route: Route, reach: Reach, at: Size) -> Reason {
   proved require reach.is_of(song, route)
-  claim if rules.is_route(song, route)
+  claim if song.is_whole()
+      and rules.is_route(song, route)
       and song.items.get(at) is some(:bar(_))
       and not sings(route, at) {
     is_in_unsung_coda = at >= song.coda_at and route.coda is none

@@ -24,30 +24,66 @@ pub spec fn VerseSet.names(self, verse: Int) -> Bool {
 }
 
 pub spec fn VerseSet.named_up_to(self, verse: Int) -> Int {
+  claim 0 <= result <= max(verse, 0)
+
   if verse < 1 { return 0 }
   @named_up_to(verse - 1) + if @names(verse) { 1 } else { 0 }
 }
 
 // The ranges may overlap, and come in any order.
 pub fn VerseSet.new(ranges: [PassRange]) -> VerseSet {
+  claim every verse: Int {
+    result.names(verse) == any range in ranges { range.first <= verse <= range.last }
+  }
+
   var set = VerseSet { runs: [] }
-  for range in ranges.sorted_by(range => range.first) { set.extend_to(range) }
+  sorted = ranges.sorted_by(range => range.first)
+  for index, range in sorted {
+    invariant every verse: Int {
+      set.names(verse) == any done in sorted[..index] { done.first <= verse <= done.last }
+    }
+
+    // So from the next range's first verse on, the set has no gap.
+    invariant if set.highest() is some(highest) {
+      any done in sorted[..index] { done.last == highest }
+    }
+
+    set.extend_to(range)
+  }
+
   set
 }
 
 // Adds the part of the range that's above all the verses so far.
 fn VerseSet.extend_to(edit self, range: PassRange) {
   require range.first <= range.last
+  claim @highest() == max((old self).highest() else 0, range.last)
+  claim every verse: Int {
+    is_added = range.first <= verse <= range.last and verse > ((old self).highest() else 0)
+    @names(verse) == ((old self).names(verse) or is_added)
+  }
 
   highest = @highest() else 0
   if range.last <= highest { return }
   @runs.push(Run { first: max(range.first, highest + 1), last: range.last, earlier: @count() })
 }
 
-pub fn VerseSet.highest(self) -> Count? { @runs.last()?.last }
+pub fn VerseSet.highest(self) -> Count? {
+  claim if result is some(highest) { @names(highest) }
+  claim every verse: Int {
+    if @names(verse) { result is some(highest) and verse <= highest }
+  }
+
+  @runs.last()?.last
+}
 
 // The lowest verse of the set that's above this one.
 pub fn VerseSet.next_after(self, verse: Int) -> Count? {
+  claim if result is some(next) { verse < next and @names(next) }
+  claim every later: Int {
+    if verse < later and @names(later) { result is some(next) and next <= later }
+  }
+
   run = try @runs.get(@runs.partition_point(earlier => earlier.last <= verse))
   max(run.first, verse + 1)
 }

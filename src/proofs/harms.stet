@@ -7,7 +7,7 @@ pub proof fn rules_do_no_harm(song: Song, route: Route) {
   claim is_harmless(song, route)
 
   prove every verse in 1..=song.verses {
-    is_harmless_verse(song, verse, rules.legs_of(route, verse))
+    if song.chosen.names(verse) { is_harmless_verse(song, verse, rules.legs_of(route, verse)) }
   } by {
     rules.each_verse_has_its_legs(song, route, verse)
     verse_does_no_harm(song, verse, rules.legs_of(route, verse))
@@ -15,7 +15,7 @@ pub proof fn rules_do_no_harm(song: Song, route: Route) {
 
   // The coda is one more leg.
   if route.coda is some(coda) {
-    leg_does_no_harm(song, song.verses, coda, song.coda_at, song.items.size)
+    leg_does_no_harm(song, song.last_sung, coda, song.coda_at, song.items.size)
   }
 }
 
@@ -51,11 +51,11 @@ pub proof fn due_bar_is_sung(song: Song, verse: Count, legs: [Leg], at: Size) {
 }
 
 pub proof fn due_coda_bar_is_sung(song: Song, coda: Leg, at: Size) {
-  require rules.is_leg(song, song.verses, coda, song.coda_at, song.items.size)
-  claim if is_due(song, song.verses, at) and at >= song.coda_at { coda.steps.has(:bar(at)) }
+  require rules.is_leg(song, song.last_sung, coda, song.coda_at, song.items.size)
+  claim if is_due(song, song.last_sung, at) and at >= song.coda_at { coda.steps.has(:bar(at)) }
 
-  leg_does_no_harm(song, song.verses, coda, song.coda_at, song.items.size)
-  rest_of_coda_has_no_exit(song, song.verses, coda, 0, song.coda_at)
+  leg_does_no_harm(song, song.last_sung, coda, song.coda_at, song.items.size)
+  rest_of_coda_has_no_exit(song, song.last_sung, coda, 0, song.coda_at)
 }
 
 proof fn sung_by_leg(song: Song, verse: Count, legs: [Leg], at: Size, jumps_taken: Size) {

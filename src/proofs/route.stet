@@ -68,12 +68,13 @@ proof fn route_begins_with(song: Song, route: Route, verses: [List<Leg>]) {
   claim verses.is_prefix_of(route.verses)
 
   prove every i in 0..verses.size { verses[i] == route.verses[i] } by {
-    verse_begins_with(song, i + 1, route.verses[i], verses[i])
+    if not rules.is_cut(song, i + 1) { verse_begins_with(song, i + 1, route.verses[i], verses[i]) }
   }
 }
 
 proof fn next_verse_is_affordable(song: Song, verses: [List<Leg>], max_steps: Int) {
   require rules.are_first_verses(song, verses), verses.size < rules.distinct_verses(song)
+  require not rules.is_cut(song, verses.size + 1)
   claim every route: Route {
     if rules.is_route_within(song, route, max_steps) {
       left = max_steps - rules.steps_in_verses(song, verses)
@@ -92,7 +93,7 @@ proof fn coda_is_affordable(song: Song, verses: [List<Leg>], max_steps: Int) {
     if rules.is_route_within(song, route, max_steps) and after?.until == :coda {
       route.coda is some(coda)
         and coda.after == after
-        and rules.is_leg(song, song.verses, coda, song.coda_at, song.items.size)
+        and rules.is_leg(song, song.last_sung, coda, song.coda_at, song.items.size)
         and rules.steps_in_verses(song, verses) + coda.steps.size <= max_steps
     }
   } by {

@@ -2,7 +2,7 @@
 part of rules
 
 pub proof fn each_verse_has_its_legs(song: Song, route: Route, verse: Count) {
-  require is_route(song, route), verse <= song.verses
+  require is_route(song, route), song.chosen.names(verse)
   claim is_verse(song, verse, legs_of(route, verse))
 
   if song.passages.size == 0 { verses_are_alike(song, verse, route.verses[0]) }
