@@ -86,7 +86,11 @@ fn perform(options: Options, file: cli.File?, source: Str) -> u8 {
   }
 
   claim if succeeds {
-    parser.parse(source) returns parsed and route.unfold(parsed, options.max_steps) returns _
+    parser.parse(source) returns parsed
+      and route.unfold(parsed, options.max_steps) returns _
+      and if options.verses is some(list) {
+        route.shorten(parsed, parser.parse_choice(list, parsed.verses), options.max_steps) returns _
+      }
   }
 
   // Unless that output is lost, the bars off those routes are reported, and decide the exit code.

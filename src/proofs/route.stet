@@ -12,7 +12,7 @@ proof fn legs_agree(song: Song, verse: Count, a: Leg, b: Leg, from: Size, to: Si
   if done < a.steps.size { legs_agree(song, verse, a, b, from, to, done + 1) }
 }
 
-proof fn verse_begins_with(song: Song, verse: Count, whole: [Leg], legs: [Leg]) {
+pub proof fn verse_begins_with(song: Song, verse: Count, whole: [Leg], legs: [Leg]) {
   require rules.is_verse(song, verse, whole),
     legs.is_empty() or rules.are_first_legs(song, verse, legs)
   claim legs.is_prefix_of(whole)
