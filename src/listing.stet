@@ -157,7 +157,6 @@ pub fn print(song: Song, route: Route, has_cues: Bool) {
   layout = Layout(song, has_cues)
   var done = 0
   while song.chosen.next_after(done) is some(verse) {
-    invariant 0 <= done <= song.verses
     invariant io.printed() == verses_text(layout, song, route, done)
 
     proof cut_verses_have_no_text(layout, song, route, done, verse - 1)

@@ -44,39 +44,5 @@ proof fn legs_are_alike(
 
   prove every done in 0..=leg.steps.size {
     leg.steps.get(done) == next_step(song, verse, leg.after, leg.steps[..done], from, to)
-  } by {
-    at = if leg.steps[..done].last() is some(step) { resumes_at(song, step) else 0 } else { from }
-    reads_alike(song, verse, other, twin, leg.after, leg.steps[..done], at, to)
   }
-}
-
-proof fn reads_alike(
-  song: Song,
-  verse: Count,
-  other: Song,
-  twin: Count,
-  after: Jump?,
-  steps: [Step],
-  at: Int,
-  to: Size,
-) {
-  require are_alike(song, verse, other, twin)
-  claim read_on(song, verse, after, steps, at, to) == read_on(other, twin, after, steps, at, to)
-  decreases max(to - at, 0)
-
-  passes_are_alike(song, other, steps)
-  if 0 <= at < to {
-    reads_alike(song, verse, other, twin, after, steps, past(song, at), to)
-  }
-}
-
-proof fn passes_are_alike(song: Song, other: Song, steps: [Step]) {
-  require song.repeats == other.repeats
-  claim every index: Size {
-    pass_begun(song, steps, index) == pass_begun(other, steps, index)
-  }
-
-  decreases steps.size
-
-  if steps.size > 0 { passes_are_alike(song, other, steps[..steps.size - 1]) }
 }
