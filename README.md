@@ -3,7 +3,8 @@
 Reads a song in a small text notation, prints its bars in the order that they're sung, with the
 verse for each, and reports any bar that nobody ever reaches.
 
-Build it with `stet release -o out/unfold`, and run it as `out/unfold [--cues] [--max-steps N] [FILE]`.
+Build it with `stet release -o out/unfold`, and run it as
+`out/unfold [--cues] [--verses LIST] [--max-steps N] [FILE]`.
 With no FILE, it reads standard input. `--cues` adds a line for each repeat, ending, jump and exit,
 and for each passage that a verse skips.
 
@@ -71,6 +72,28 @@ verse 3  Refrain  Wake us now
 verse 3  Amen     Amen
 ```
 
+`--verses` shortens a song to the verses that you list. They're sung in rising order, each with its
+own number and words:
+
+```
+$ out/unfold --verses 1-2 examples/hymn.song
+verse 1  Intro
+verse 1  A        Day is done
+verse 2  A        Stars appear
+verse 2  Refrain  Keep us still
+verse 2  Amen     Amen
+```
+
+- **The list is written like a passage's,** without the dot, as in `--verses 1,3-last`. Its `last` is
+  the song's highest verse. It's refused if it's empty or malformed, runs backward or names a verse
+  that the song doesn't have.
+- **The highest chosen verse stands in for the last.** It sings the coda if it leaves for it, and a
+  passage that lists `last` by itself, as `{last. Amen}` and `{1, last. Tag}` do. There it has its own
+  words if the passage names it anyway, and otherwise the last verse's. Numbers and ranges, even
+  `3-last`, name the same verses as before.
+- **A cut neither brings reports nor hides mistakes.** A bar is only reported if neither the whole song
+  nor the shortened one sings it. Each of the two has to end, and to be within the limit on steps.
+
 Bars that no verse sings go to standard error, each with its line and column:
 
 ```
@@ -80,9 +103,9 @@ verse 1  B
 <stdin>:1:22: bar Z is never sung: no jump leads to the coda
 ```
 
-The exit code is 0 if every bar is sung, 1 if some bar never is, 2 if the song is refused or can't be
-read (no bars are printed then), and 3 if standard output couldn't be written. If standard error
-can't be, the reports are lost and the exit code stays the same.
+The exit code is 0 if every bar is sung, 1 if some bar never is, 2 if the song or an option is
+refused or the song can't be read (no bars are printed then), and 3 if standard output couldn't be
+written. If standard error can't be, the reports are lost and the exit code stays the same.
 
 ## The notation
 
@@ -129,7 +152,9 @@ can't be, the reports are lost and the exit code stays the same.
 
 The proofs start from the song as it was read, and end at the bytes that are handed to standard
 output. The *route* is the bars and turns that each verse takes, and then those of the coda. An
-*earlier ending* is any but the one for its repeat's last pass.
+*earlier ending* is any but the one for its repeat's last pass. With `--verses`, the whole song and the
+shortened one each have a route. In the shortened one, *each verse* means each chosen verse, and *the
+last verse* the highest of them.
 
 **Proved of the route:**
 
@@ -153,16 +178,21 @@ where a stretch stops is taken from the rules.
 
 **Proved of the output:**
 
-- For each verse in turn, there's one line for each bar on its route, in order, with that verse's
-  number and words. The coda follows once, in the last verse. Nothing else is printed but cues, and
-  those only with `--cues`.
-- A song that's refused for its notation, a loop or its length prints no bars.
-- Unless standard output was lost, which gives exit code 3, one report is made for each bar off the
-  route, in written order and with that bar's place, and none for any other. The exit code is 1 if
-  there's a report, and otherwise 0. Printing a report is only tested.
+- For each chosen verse in turn, there's one line for each bar on its route, in order, with that
+  verse's number and words, or the words of the verse that it stands in for. The coda follows once, in
+  the last verse. Nothing else is printed but cues, and those only with `--cues`. Without `--verses`,
+  every verse is chosen.
+- Each chosen verse but the highest has exactly the lines that it has in the whole song.
+- A song that's refused for its notation, its list of verses, a loop or its length prints no bars. Once
+  the song and a list have been read, they're accepted exactly when both the whole song and the
+  shortened one are.
+- Unless standard output was lost, which gives exit code 3, one report is made for each bar that's on
+  neither route, in written order and with that bar's place, and none for any other. The exit code is
+  1 if there's a report, and otherwise 0. Printing a report is only tested.
 - The reason that's chosen for a bar fits where it is: in a passage, in an earlier ending, past the
   jump that ends each verse, in a coda that no verse leaves for, or in one that only earlier verses
-  leave for. A bar in a passage always gets the first of those.
+  leave for. A bar in a passage always gets the first of those. The reason is about the whole song,
+  even with `--verses`.
 
 **Also proved:** the repeats, endings and passages of a song that has been read nest properly, no
 passage is in the coda, and no jump lands in an ending or a passage. Reading a song's notation,
@@ -174,7 +204,8 @@ never panics: indexes and sums that aren't proved safe are checked as it runs.
 **Only tested:**
 
 - That the notation is read as this page says, such as how many passes a repeat has, which sign a
-  jump goes to and which verses a passage names.
+  jump goes to, which verses a passage or `--verses` names, and whether `last` is listed by itself.
+- That choosing every verse gives the same whole answer as leaving the option out.
 - That a verse's route is the one it would take with its own passages unbraced and all others rubbed
   out. The model works that way, where the rules skip a passage on coming to it.
 - Which verse an endless loop is reported for.
@@ -186,5 +217,5 @@ never panics: indexes and sums that aren't proved safe are checked as it runs.
 
 Besides examples, the tests compare both outputs and the exit code with a separate model's, on over
 3,000 made-up songs. Those have words, passages, ranges of passes, repeats with no count, and varied
-spelling and layout. Scripts run the built command on a full disk, and on the largest song that the
-default limit allows.
+spelling and layout. Over 1,000 are also run with some of their verses chosen. Scripts run the built
+command on a full disk, and on the largest song that the default limit allows.
