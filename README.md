@@ -151,30 +151,34 @@ written. If standard error can't be, the reports are lost and the exit code stay
 ## What's proved, and what's tested
 
 The proofs start from the song as it was read, and end at the bytes that are handed to standard
-output. The *route* is the bars and turns that each verse takes, and then those of the coda. An
-*earlier ending* is any but the one for its repeat's last pass. With `--verses`, the whole song and the
-shortened one each have a route. In the shortened one, *each verse* means each chosen verse, and *the
-last verse* the highest of them.
+output. The *route* is the bars and turns that each verse takes, and then those of the coda. With
+`--verses`, the whole song and the shortened one each have a route. In the shortened one, *each verse*
+means each chosen verse, and *the last verse* the highest of them.
 
 **Proved of the route:**
 
 - It's the one that the rules above give, step for step. src/rules.stet states them for the prover.
-- A song that has been read is accepted exactly when it has a route within the limit on steps.
+- A song that has been read is accepted exactly when it has a route within the limit on steps. With
+  `--verses`, the shortened song needs one too.
+
+**Proved as a check on those rules,** in src/harms.stet. A *stretch* runs from the start of a verse, a
+jump's target or the start of the coda, up to the next jump, the exit that's taken or the end. An
+*earlier ending* is any but the one for its repeat's last pass.
+
 - No verse sings a bar, or takes a jump, of a passage that doesn't name it.
 - No bar of the coda is sung, and no exit is taken, until after a jump in that same verse that asks
   for that exit. The coda is entered exactly when the last verse ends by leaving for it.
 - After a jump that doesn't say `with repeats`, and until the next jump, singers never go back for a
   repeat, and sing no bar of an earlier ending, unless the repeat says `(always)`. If no repeat says
   so, no bar is sung twice in that stretch, or twice within a coda that follows it.
-- From the start, a jump's target or the start of the coda, up to the next jump or the end, no bar
-  is left out unless it's in an earlier ending, or in a passage for other verses. If singers leave at
-  an exit, this only covers the bars before the verse's first mark for that exit.
-- If such a stretch has no exit taken, and holds the whole of a repeat that the song asks for, each
-  bar of that repeat that's in no ending, and in no passage for other verses, is sung at least once
-  for each pass.
+- A stretch leaves out no bar, except those in earlier endings or in other verses' passages. If it
+  ends at a `(to coda)` or a `(fine)`, this only covers the bars before the verse's first such mark.
+- A repeat that's to be taken loses no pass: each of its bars outside endings and other verses'
+  passages is sung at least once for each. This only covers a repeat that lies wholly in a stretch
+  with no exit taken.
 
-src/harms.stet words the last five apart from the rules, so that they check the rules too. Only
-where a stretch stops is taken from the rules.
+These checks share two things with the rules, and wouldn't catch a mistake in either: where a stretch
+stops, and whether a passage names a verse, including one that stands in for the last.
 
 **Proved of the output:**
 
@@ -183,23 +187,23 @@ where a stretch stops is taken from the rules.
   the last verse. Nothing else is printed but cues, and those only with `--cues`. Without `--verses`,
   every verse is chosen.
 - Each chosen verse but the highest has exactly the lines that it has in the whole song.
-- A song that's refused for its notation, its list of verses, a loop or its length prints no bars. Once
-  the song and a list have been read, they're accepted exactly when both the whole song and the
-  shortened one are.
-- Unless standard output was lost, which gives exit code 3, one report is made for each bar that's on
-  neither route, in written order and with that bar's place, and none for any other. The exit code is
-  1 if there's a report, and otherwise 0. Printing a report is only tested.
-- The reason that's chosen for a bar fits where it is: in a passage, in an earlier ending, past the
-  jump that ends each verse, in a coda that no verse leaves for, or in one that only earlier verses
-  leave for. A bar in a passage always gets the first of those. The reason is about the whole song,
-  even with `--verses`.
+- A song that's refused for its notation, its list of verses, a loop or its length prints no bars.
+- One report is made for each bar that's on neither route, in written order and with that bar's
+  place, and none for any other. The exit code is 1 if there's a report, and otherwise 0. But if
+  standard output is found to be lost, the exit code is 3, and no report is promised.
+- The reason that's worked out for an unsung bar fits where it is: in a passage, in an earlier ending,
+  past the jump that ends each verse, in a coda that no verse leaves for, or in one that only earlier
+  verses leave for. A bar in a passage always gets the first of those.
 
-**Also proved:** the repeats, endings and passages of a song that has been read nest properly, no
-passage is in the coda, and no jump lands in an ending or a passage. Reading a song's notation,
-working out its route and finding its unsung bars always come to an end, the second by way of the
-limit on steps. Nothing is proved about how long they take, and the limit doesn't bound that: a song
-with thousands of endings, exits or skipped jumps can take minutes. Nor is it proved that the command
-never panics: indexes and sums that aren't proved safe are checked as it runs.
+**Also proved:**
+
+- The repeats, endings and passages of a song that has been read nest properly, no passage is in the
+  coda, and no jump lands in an ending or a passage.
+- Reading a song's notation, working out its route and finding its unsung bars always come to an end.
+
+Nothing is proved about how long those take: even within the limit on steps, a song with thousands of
+endings, exits or skipped jumps can take minutes. Nor is it proved that the command never panics:
+indexes and sums that aren't proved safe are checked as it runs.
 
 **Only tested:**
 
@@ -207,12 +211,16 @@ never panics: indexes and sums that aren't proved safe are checked as it runs.
   jump goes to, which verses a passage or `--verses` names, and whether `last` is listed by itself.
 - That choosing every verse gives the same whole answer as leaving the option out.
 - That a verse's route is the one it would take with its own passages unbraced and all others rubbed
-  out. The model works that way, where the rules skip a passage on coming to it.
+  out.
 - Which verse an endless loop is reported for.
 - Which songs are refused for a mistake, which mistake is reported, and the line and column that a
   bar or a mistake is given.
-- The wording of cues, reports and errors, including that a report shows its bar's place and name and
-  the chosen reason. So is the rest of that reason: that the ending is taken on no pass at all.
+- What cues and errors say, including a cue's numbers, and whether it says `to the coda` or
+  `to the next verse`.
+- That a report is printed, with its bar's place, name and reason, and that with `--verses` the reason
+  is the whole song's. If it says that an ending is never taken, only that it's an earlier ending is
+  proved.
+- That lost output is noticed, as on a full disk.
 - The widths of the columns, the options, reading the input, and exit code 2.
 
 Besides examples, the tests compare both outputs and the exit code with a separate model's, on over
