@@ -64,3 +64,57 @@ script. README.md now calls those jobs tested.
 - Standard output is checked before the bars are printed, so a full disk no longer gives exit code 3.
 - With `--verses`, a report takes its reason from the shortened song.
 - A verse that stands in for the last is cued `> to the next verse` as it goes to the coda.
+
+## 2027-01-06, at 2712829 (a second review, looking where the first didn't)
+
+One more bug, a near relative of the one above. The code hasn't changed, so that one is still open.
+
+### What was tried
+- Which songs are refused, and what reports say. 60,000 made-up songs, most with a sign dropped, moved
+  or added, were compared with a reader and a model written for this review. All agreed: 48,075 were
+  refused for a mistake, 4,485 for a loop (at the right jump and verse), 5,080 had unsung bars (with the
+  right line, column and reason), and 2,360 had none. Which mistake is named wasn't compared.
+- Both example songs cut short at every byte, a second song after a coda, and signs that do nothing.
+- Signs written tight against bars and comments, bars that look like counts, and quotes inside words.
+- Control characters and direction marks in words, options and file names; UTF-16; wide names in columns.
+- Good and bad values of `--max-steps`, a terminal, input a byte at a time, and both outputs in one
+  non-blocking pipe whose reader stalls for 12 s. Nothing was lost or out of order.
+- 100,000 jumps (0.2 s), 100,000 endings in falling order (2 s), and 10 MB of words (0.1 s).
+
+### Bug: `[2. - 4.` isn't refused if its first bar touches the dot, and passes or verses are lost
+```
+$ echo '|: A [1.B] [2. - 4.C] :|' | unfold
+verse 1  A
+verse 1  B
+verse 1  A
+verse 1  -
+verse 1  4.C
+```
+**It should be refused,** with exit code 2 and no bars. `[2. - 4.` is NOTES.md's own example of what's
+refused. A bar may touch the dot, since `[2-4.C]` gives all four passes, and both `[2. - 4. C]` and
+`[2.-4.C]` are refused. Unlike the first review's input, this one has its second dot.
+
+**The program** exits with 0 and no warning. It sings bars named `-` and `4.C`, and two passes where
+four were meant. `[2. -4.C]` loses them too. So does a passage: in `(verses 3) A {2. - last.Refrain}`,
+verse 2 sings `-` and `last.Refrain`, and verse 3 has no refrain.
+
+### For the owner to decide
+Each of these exits with 0 and no warning. Each could be wanted, but could hurt a user.
+
+1. **A bar named `x1` vanishes if it's the first after a repeat, and changes that repeat.** With
+   `|: A B :|` on one line and `| x1 | C |` on the next, the song is `A B C`. With `x12`, it has twelve
+   passes. NOTES.md says that such a name is refused, and anywhere else it is. But barlines and line
+   ends are ignored, so this is also a valid count. Should a count have to be on its repeat's line?
+2. **A repeat that singers first meet after a jump is never taken,** as rule 3 in NOTES.md says. So in
+   `A (to coda) B (D.C. al coda) (coda) |: Amen :|x3`, a threefold Amen is sung once, and nothing says
+   that the `x3` can have no effect. `(always)` mends it. Should there be a warning?
+3. **An empty coda is accepted.** examples/ferry.song, cut off just after `(coda)`, sends singers to a
+   coda with no bars, and the Amen is lost. A `(segno)` whose jump was forgotten passes too, and so does
+   a jump that no verse reaches, as in `A (fine) B (D.C. al fine) (D.C.)`.
+4. **Wrongly quoted words become bars.** `A "Sing "Amen" now"` sings a second bar named `Amen`, and
+   `A 'Row me over'` is four bars with no words.
+5. **`[2. 3.C]` loses pass 3,** and sings a bar `3.C`. It's like the bug above, but a test allows a bar
+   such as `8.a` there on purpose. NOTES.md doesn't give that exception.
+6. **A comment runs on past a Unicode line separator** (U+2028, or U+0085), which some editors show as a
+   new line. The bars after it, up to the next LF or CR, are neither sung nor reported. Between bars,
+   the same character is accepted as a space.
