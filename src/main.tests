@@ -178,6 +178,16 @@ test "a song that can't be read prints no bars" with scenarios {
   })
 }
 
+test "a range with its dot too early prints no bars" with scenarios {
+  advice = "or put a | before the bar"
+  with_tool(() => {
+    expect run_command("", input: "(verses 3) A \{2.-last Refrain}\n")
+      == refused("<stdin>:1:14: error: a range's dot comes last: write it as in \{2-last. {advice}")
+    expect run_command("", input: "|: A [1.B] [2. - 4.C] :|\n")
+      == refused("<stdin>:1:12: error: a range's dot comes last: write it as in [2-4. {advice}")
+  })
+}
+
 test "a byte that isn't UTF-8 is found past a replacement character or a byte order mark"
     with scenarios {
   with_tool(() => {
