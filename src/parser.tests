@@ -220,6 +220,32 @@ test "verses with a dot after each aren't sung as a bar" {
     == `1:12: a passage's verses take just one dot, as in {1, 2. or {1-3.`
 }
 
+// What may be typed after each of a range's three parts.
+const joints: List<Text> = ["", " ", ".", ". ", " .", " .\t ", ".\u{a0}", ".\u{2028}"]
+
+test "wherever a range's dots and spaces are, it's read whole or refused" {
+  (opening, end, closing) = each(("[", "3", "] [1.]"), ("\{", "3", "}"), ("\{", "last", "}"))
+  (first, second, third) = (each(joints), each(joints), each(joints))
+  source = "(verses 3) |: A\n{opening}2{first}-{second}{end}{third}C{closing} :|"
+  if first.has('.') or second.has('.') or not third.has('.') {
+    expect refusal(source).starts_with("2:1: ")
+    return
+  }
+
+  expect bars(source).map(bar => bar.name) == ["A", "C"]
+  parsed = parse(source)
+  if opening == "[" {
+    expect parsed.repeats[0].passes == 3
+  } else {
+    expect parsed.passages[0].verses.count() == 2
+  }
+}
+
+test "a bar can begin with a dash, after a barline, a line's end or another bar" {
+  lead = each("|", " | ", "\n", "\r", " # -\n", " B ")
+  expect bars(each("|: [1.] [2.{lead}-4] :|", "\{1.{lead}-4}")).last()?.name == "-4"
+}
+
 test "a bar's name can resemble verses" {
   expect bars(`{1. last} {1. 2} {1. | 3.} {1. last2.} |: [1. Last.] [2.] :|`).map(bar => bar.name)
     == ["last", "2", "3.", "last2.", "Last."]
