@@ -26,6 +26,9 @@ With `--verses`, the highest chosen verse stands in for the last. It's the last 
 8. Choosing every verse gives the same answer as leaving the option out.
 9. A song that's refused without `--verses` is refused with it. The shortened song has to end too,
    and to be within the limit on steps, counted by itself.
+10. A song with one of these slips is refused before any bar is printed, with its place and what to
+    write instead:
+    - a `-` that's the next thing on the line after an ending's or a passage's dot, at the `[` or `{`
 
 ## Other rules that a user would notice
 - Only a song's first mistake is reported, as `FILE:LINE:COLUMN: error: …`. A mistake that
@@ -45,9 +48,9 @@ With `--verses`, the highest chosen verse stands in for the last. It's the last 
     capitals or dots; or with a name that begins `D.C.` or `D.S.`
   - a bar that looks like a count, such as `X3`, `x3.`, `x 3` or `3x`, right after a `:|` on the same
     line
-  - more passes after an ending's dot, as in `[2.3.` or `[2. - 4.`. If that was meant as a bar, a `|`
-    before it says so.
-  - more verses after a passage's dot, in the same way, as in `{1.2.` or `{2. - last.`
+  - more passes after an ending's dot, as in `[2.3.` or `[2. 3.`. If that was meant as a bar, a `|`
+    before it says so. After a space, a name such as `8.a` or `3.C` is a bar.
+  - more verses after a passage's dot, in the same way, as in `{1.2.` or `{2. last.`
 - A passage that holds only part of a repeat is refused at its `{`. A `(segno)`, a `(coda)` or another
   `{` inside a passage is refused where it stands, even if the passage is never closed.
 - Capitals and commas make no difference in a direction, and a space can stand for a dot. `(segno)`

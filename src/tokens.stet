@@ -159,6 +159,8 @@ fn read_passes(edit input: Scanner, place: Place) -> List<PassRange> {
     fail mistake(place, "an ending's passes take just one dot, as in [1, 2. or [1-3.")
   }
 
+  expect_range_to_end(input.rest, "[2-4.", place)
+
   written.split(',').map(part => {
     (from, to) = part.cut('-')
     first = to_count(from.trim(), place)
@@ -183,6 +185,8 @@ fn read_verses(edit input: Scanner, place: Place) -> List<VerseRange> {
   if is_like_more_numbers(input.rest, word => is_number(word) or is_last(word)) {
     fail mistake(place, `a passage's verses take just one dot, as in {1, 2. or {1-3.`)
   }
+
+  expect_range_to_end(input.rest, `{2-last.`, place)
 
   to_verse_ranges(written, place)
 }
@@ -214,6 +218,16 @@ fn is_like_more_numbers(after_dot: Str, is_one: fn(Str) -> Bool) -> Bool {
 
   rest_of_name = ahead.eat_chars_while(is_in_name)
   not is_spaced or rest_of_name.is_empty() or rest_of_name.ends_with(".")
+}
+
+// A bar's name may begin with a dash, but the rest of a range, as in 2.-4, mustn't become one.
+fn expect_range_to_end(after_dot: Str, example: Str, place: Place) {
+  var ahead = scan.new(after_dot)
+  skip_spaces(edit ahead)
+  if ahead.eat("-") {
+    advice = "write it as in {example} or put a | before the bar"
+    fail mistake(place, "a range's dot comes last: {advice}")
+  }
 }
 
 // Capitals, dots and commas make no difference in a direction.
