@@ -188,6 +188,22 @@ test "a range with its dot too early prints no bars" with scenarios {
   })
 }
 
+test "a count with no x prints no bars" with scenarios {
+  advice = "write one as in :|x3, or put a space before the bar"
+  with_tool(() => {
+    expect run_command("", input: "|: A :|3\n")
+      == refused("<stdin>:1:8: error: 3 looks like a count: {advice}")
+  })
+}
+
+test "a count on a later line than its repeat prints no bars" with scenarios {
+  advice = "move it there, or give the bar another name"
+  with_tool(() => {
+    expect run_command("", input: "|: A B :|\n| x1 | C |\n")
+      == refused("<stdin>:2:3: error: x1 has to come right after :| on the same line: {advice}")
+  })
+}
+
 test "a byte that isn't UTF-8 is found past a replacement character or a byte order mark"
     with scenarios {
   with_tool(() => {
