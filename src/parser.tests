@@ -149,6 +149,40 @@ test "a misspelled count isn't sung as a bar" {
     == "1:8: {count} looks like a count: write one as in :|x3, or put the bar on a new line"
 }
 
+test "however a number is written against a :|, it's the count or is refused" {
+  (before, number, after) =
+    (each("", "x", "X", "×", "*"), each("3", "12", "03", "٣", "３"), each("", "x", "X", ".", "rd"))
+  source = "|: A :|{before}{number}{after} B"
+  if before == "x" and after == "" and number.to_int() is some(count) {
+    expect parse(source).repeats[0].passes == count
+    expect bars(source).map(bar => bar.name) == ["A", "B"]
+  } else {
+    expect refusal(source).starts_with("1:8: ")
+  }
+}
+
+// What may come between two tokens, and means nothing.
+const fillers: List<Text> = ["", " ", "\t", "|", "\u{a0}", "\u{2028}", "\n", "\r", "\r\n", " # x\n"]
+
+test "a repeat only takes a count from its own line, and a number that's apart from it is a bar" {
+  gap = "{each(fillers)}{each(fillers)}{each(fillers)}"
+  start = "|: A :|{gap}"
+  place = tokens.place_after(start)
+  if gap.has('\n') or gap.has('\r') {
+    expect refusal("{start}x3 B").starts_with("{place.line}:{place.column}: x3 has to come right")
+  } else {
+    expect parse("{start}x3 B").repeats[0].passes == 3
+  }
+
+  if gap != "" {
+    expect bars("{start}3 B").map(bar => bar.name) == ["A", "3", "B"]
+    expect parse("{start}3 B").repeats[0].passes == 2
+  }
+
+  expect bars("{start}B").map(bar => bar.name) == ["A", "B"]
+  expect parse("{start}(always)").repeats[0].is_always
+}
+
 test "a jump with a number and no parentheses isn't sung as a bar" {
   expect refusal("(segno 2) A D.S.2")
     == "1:13: D.S.2 can't name a bar, and a direction goes in parentheses"
