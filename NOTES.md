@@ -29,6 +29,8 @@ With `--verses`, the highest chosen verse stands in for the last. It's the last 
 10. A song with one of these slips is refused before any bar is printed, with its place and what to
     write instead:
     - a `-` that's the next thing on the line after an ending's or a passage's dot, at the `[` or `{`
+    - a digit, in any script, that touches the `:|` before it, at that digit
+    - a count on a later line than its `:|`, at the count
 
 ## Other rules that a user would notice
 - Only a song's first mistake is reported, as `FILE:LINE:COLUMN: error: …`. A mistake that

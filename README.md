@@ -114,7 +114,7 @@ written. If standard error can't be, the reports are lost and the exit code stay
 | `A1`, `12`, `Intro` | A bar. Each has its own name, made of letters, digits and `_ - . ' #`. It can't begin with `#`. |
 | `A "la"`, `A "one" "two"` | Its words: one text for all verses, or one for each. `\"` is a quote, and `\\` a backslash. |
 | `(verses 3)` | The number of verses, at the very start. The default is 1. |
-| `\|: A B :\|`, `\|: A B :\|x3` | A repeat. With no count, it has two passes, or as many as its highest ending. |
+| `\|: A B :\|`, `\|: A B :\|x3` | A repeat. Its count goes on the same line as the `:\|`. With no count, it has two passes, or as many as its highest ending. |
 | `\|: A [1, 3-4. B] [2. C] :\|` | Numbered endings. They come last in their repeat, before the `:\|`. |
 | `:\| (always)`, `:\|x3 (always)` | A repeat that's taken even after a jump. |
 | `{1. Intro}`, `{1, 3-last. A B}` | A passage that only these verses sing. `last` is the last verse. |

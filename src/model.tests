@@ -311,12 +311,20 @@ const gaps: List<Text> = [" ", " ", "   ", "\t", " | ", "\u{a0}", "\n", "\n  ", 
 
 const line_ends: List<Text> = ["\n", "\r\n", "\r"]
 
+// A count stays on the line of its :|, and a digit doesn't touch one.
+fn is_allowed(before: Str, gap: Str, token: Str) -> Bool {
+  if not before.ends_with(":|") { return true }
+  if token.bytes[0] == 'x' and token[1..].to_int() is not none { return not gap.has('\n') }
+  gap != "" or not token.bytes[0].is_digit()
+}
+
 pub fn lay_out(tokens: [Text], seed: u64) -> Page {
   var rng = random.new(seed), source = "", places = List<Text>(), line = 1, column = 1
   for token in tokens {
     can_touch =
       token.bytes[0] is '|' | ':' | '[' | ']' | '{' | '}' | '(' | '"' or source.ends_with(":|")
-    gap = if can_touch and rng.below(3) == 0 { "" } else { gaps[rng.below(gaps.size)][..] }
+    drawn = if can_touch and rng.below(3) == 0 { "" } else { gaps[rng.below(gaps.size)][..] }
+    gap = if is_allowed(source, drawn, token) { drawn } else { " " }
     for c in gap.chars {
       if c == '\n' { line += 1 }
       column = if c == '\n' { 1 } else { column + 1 }

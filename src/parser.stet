@@ -37,6 +37,7 @@ type Parser {
   coda_at: Size? = none,
   bar_places: Map<Text, Place> = Map(),
   previous: Symbol? = none,
+  previous_line: Int = 0,
 }
   // These are what a Song claims, for one that isn't finished yet.
   claim lists_open_repeats(@open_repeats, @repeats)
@@ -118,6 +119,7 @@ fn Parser.add(edit self, token: Token) {
   }
 
   @previous = token.symbol
+  @previous_line = place.line
 }
 
 fn Parser.set_verses(edit self, count: Count, place: Place) {
@@ -170,6 +172,12 @@ fn Parser.close_repeat(edit self, place: Place) {
 fn Parser.set_times(edit self, count: Count, place: Place) {
   if @previous is not some(:repeat_end) {
     fail mistake(place, "x{count} has to come right after :|")
+  }
+
+  // On a later line, it may well have been meant as a bar.
+  if place.line != @previous_line {
+    advice = "move it there, or give the bar another name"
+    fail mistake(place, "x{count} has to come right after :| on the same line: {advice}")
   }
 
   @repeats[@just_closed()].times = count

@@ -52,9 +52,8 @@ pub fn each_token<E>(source: Str, handle: fn(Token) fails E) {
       start = input.offset()
       place = Place { line: index + 1, column }
       if read_symbol(edit input, place) is some(symbol) {
-        if follows_repeat and symbol is :name(name) and is_like_count(line[start..]) {
-          advice = "write one as in :|x3, or put the bar on a new line"
-          fail mistake(place, "{name} looks like a count: {advice}")
+        if follows_repeat and symbol is :name(name) {
+          expect_no_count(name, line[..start], line[start..], place)
         }
 
         follows_repeat = symbol is :repeat_end
@@ -113,6 +112,18 @@ fn is_like_direction(name: Str) -> Bool {
   lower.replace(".", "")[..] is "dc" | "ds" | "segno" | "always" | "coda" | "fine"
     or lower.starts_with("d.c.")
     or lower.starts_with("d.s.")
+}
+
+// Checks the first name after a :| on its line. `rest` is the line from that name on.
+fn expect_no_count(name: Str, before: Str, rest: Str, place: Place) {
+  problem = "looks like a count: write one as in :|x3"
+  if is_like_count(rest) {
+    fail mistake(place, "{name} {problem}, or put the bar on a new line")
+  }
+
+  if before.ends_with(":|") and scan.new(name).peek() is some(c) and unicode.is_digit(c) {
+    fail mistake(place, "{name} {problem}, or put a space before the bar")
+  }
 }
 
 // Says whether the text begins with a count in another spelling, such as X3, x3., x 3 or 3x.
