@@ -204,6 +204,14 @@ test "a count on a later line than its repeat prints no bars" with scenarios {
   })
 }
 
+test "a quotation within words that isn't escaped prints no bars" with scenarios {
+  advice = `write \" for a quote within words, or put a space before the bar`
+  with_tool(() => {
+    expect run_command("", input: "A \"Sing \"Amen\" now\"\n")
+      == refused("<stdin>:1:10: error: Amen touches the quote before it: {advice}")
+  })
+}
+
 test "a byte that isn't UTF-8 is found past a replacement character or a byte order mark"
     with scenarios {
   with_tool(() => {
