@@ -105,6 +105,25 @@ test "mistakes in words" {
   expect refusal(`(verses 3) A "a" "b"`) == "1:12: bar A has words for 2 verses, but the song has 3"
 }
 
+test "quoting a word within words never adds a bar, with or without backslashes" {
+  before = each("", "Sing ", "où,", "# (")
+  quoted = each("Amen", "A", "O Lord", "été", "歌", "3", "٣", "'tis", "...and", "-", "_", "\u{301}")
+  after = each("", " now", "!")
+  start = each("A ", "A", `(verses 2) A "one"`) + "\"{before}"
+  escaped = bars("{start}\\\"{quoted}\\\"{after}\" B")
+  expect escaped.map(bar => bar.name) == ["A", "B"]
+  expect escaped[0].words.last() == "{before}\"{quoted}\"{after}"
+
+  found = refusal("{start}\"{quoted}\"{after}\" B")
+  expect found.starts_with("1:{start.char_count() + 2}: ") and found.contains(`\"`)
+}
+
+test "anything but a bar's name can touch a closing quote" {
+  expect bars(`(verses 2) A"one""two"`).map(bar => bar.words) == [["one", "two"]]
+  rest = each(" B", "\u{a0}B", "|B", "\nB", "# note\nB", "(segno)B", "|:B:|", `{1.B"la"}`)
+  expect bars("A\"la\"{rest}").map(bar => bar.name) == ["A", "B"]
+}
+
 test "mistakes in directions" {
   expect refusal("A (verses 2)") == "1:3: the number of verses has to come first"
   expect refusal("(verses 0) A") == "1:1: verses and passes are counted from 1"
