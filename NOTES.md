@@ -31,6 +31,7 @@ With `--verses`, the highest chosen verse stands in for the last. It's the last 
     - a `-` that's the next thing on the line after an ending's or a passage's dot, at the `[` or `{`
     - a digit, in any script, that touches the `:|` before it, at that digit
     - a count on a later line than its `:|`, at the count
+    - a bar's name that touches the closing quote before it, at that name
 
 ## Other rules that a user would notice
 - Only a song's first mistake is reported, as `FILE:LINE:COLUMN: error: …`. A mistake that

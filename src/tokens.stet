@@ -52,8 +52,9 @@ pub fn each_token<E>(source: Str, handle: fn(Token) fails E) {
       start = input.offset()
       place = Place { line: index + 1, column }
       if read_symbol(edit input, place) is some(symbol) {
-        if follows_repeat and symbol is :name(name) {
-          expect_no_count(name, line[..start], line[start..], place)
+        if symbol is :name(name) {
+          expect_no_quotation(name, line[..start], place)
+          if follows_repeat { expect_no_count(name, line[..start], line[start..], place) }
         }
 
         follows_repeat = symbol is :repeat_end
@@ -112,6 +113,14 @@ fn is_like_direction(name: Str) -> Bool {
   lower.replace(".", "")[..] is "dc" | "ds" | "segno" | "always" | "coda" | "fine"
     or lower.starts_with("d.c.")
     or lower.starts_with("d.s.")
+}
+
+// A quotation within words ends them at its first quote, and the quoted word mustn't become a bar.
+fn expect_no_quotation(name: Str, before: Str, place: Place) {
+  if before.ends_with("\"") {
+    advice = `write \" for a quote within words, or put a space before the bar`
+    fail mistake(place, "{name} touches the quote before it: {advice}")
+  }
 }
 
 // Checks the first name after a :| on its line. `rest` is the line from that name on.
