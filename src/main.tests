@@ -212,6 +212,14 @@ test "a quotation within words that isn't escaped prints no bars" with scenarios
   })
 }
 
+test "a comment with a line separator in it prints no bars" with scenarios {
+  advice = "replace it with a plain line break or a space"
+  with_tool(() => {
+    expect run_command("", input: "A # note\u{2028}B C\nD\n")
+      == refused("<stdin>:1:9: error: U+2028 looks like a new line, but ends no comment: {advice}")
+  })
+}
+
 test "a byte that isn't UTF-8 is found past a replacement character or a byte order mark"
     with scenarios {
   with_tool(() => {
