@@ -20,6 +20,27 @@ test "a bar's column counts characters" {
     == [(1, 1), (1, 5), (3, 2)]
 }
 
+// The characters after which Unicode's rules for breaking lines (UAX #14) always start a new one.
+const mandatory_breaks = "\n\r\u{b}\u{c}\u{85}\u{2028}\u{2029}"
+
+test "no bar that an editor may show on a new line is lost in a comment" {
+  // The last of Unicode's spaces and control characters is U+3000.
+  for code in 0..=0x3000 {
+    c = Char.of(u32(code)) else panic("it's below the surrogates")
+    source = "A\nÉ # é{c}B\nC"
+    if not mandatory_breaks.contains("{c}") {
+      expect bars(source).map(bar => bar.name) == ["A", "É", "C"]
+    } else if c is '\n' | '\r' {
+      expect bars(source).map(bar => bar.name) == ["A", "É", "B", "C"]
+    } else {
+      name = "U+{code.hex(4).upper_ascii()}"
+      expect refusal(source).starts_with("2:6: {name} ")
+      expect refusal("A #{c}{c}").starts_with("1:4: {name} ")
+      expect bars("A{c}B").map(bar => (bar.place.line, bar.place.column)) == [(1, 1), (1, 3)]
+    }
+  }
+}
+
 test "mistakes in bars" {
   expect refusal("# nothing") == "1:1: the song has no bars"
   expect refusal("A B\n A") == "2:2: there is already a bar named A, on line 1"
