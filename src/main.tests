@@ -220,6 +220,25 @@ test "a comment with a line separator in it prints no bars" with scenarios {
   })
 }
 
+test "notation that only comes close to a slip is sung" with scenarios {
+  source = `||: A"Sing \"Amen\" now" [1.8] [2. | -4] [3. 8.a] :||x3`
+    + "\n|: B :| 9\u{2028}C \"la\"# note\n"
+  with_tool(() => {
+    expect run_command("", input: source) == printed([
+      `verse 1  A    Sing "Amen" now`,
+      "verse 1  8",
+      `verse 1  A    Sing "Amen" now`,
+      "verse 1  -4",
+      `verse 1  A    Sing "Amen" now`,
+      "verse 1  8.a",
+      "verse 1  B",
+      "verse 1  B",
+      "verse 1  9",
+      "verse 1  C    la",
+    ])
+  })
+}
+
 test "a byte that isn't UTF-8 is found past a replacement character or a byte order mark"
     with scenarios {
   with_tool(() => {

@@ -72,7 +72,7 @@ fn read_symbol(edit input: Scanner, place: Place) -> Symbol? {
 
   if not input.eat_chars_while(c => c.is_space()).is_empty() { return none }
   if input.eat("#") {
-    _ = input.eat_until('\n')
+    skip_comment(edit input, place)
     return none
   }
 
@@ -87,6 +87,17 @@ fn read_symbol(edit input: Scanner, place: Place) -> Symbol? {
   if input.eat("(") { return read_direction(edit input, place) }
 
   read_word(edit input, place)
+}
+
+// Some editors show these characters as a new line, whose bars mustn't be lost in the comment.
+fn skip_comment(edit input: Scanner, place: Place) {
+  comment =
+    input.eat_chars_while(c => c is not '\u{b}' | '\u{c}' | '\u{85}' | '\u{2028}' | '\u{2029}')
+  if input.peek() is some(c) {
+    at = Place { ..place, column: place.column + 1 + comment.char_count() }
+    advice = "replace it with a plain line break or a space"
+    fail mistake(at, "{describe(c)} looks like a new line, but ends no comment: {advice}")
+  }
 }
 
 fn read_word(edit input: Scanner, place: Place) -> Symbol {
