@@ -359,6 +359,18 @@ test "a bar that only the shortened song sings isn't reported" with scenarios {
   })
 }
 
+test "a bar of a coda that only the shortened song enters is reported for its ending"
+    with scenarios {
+  source = `(verses 3) A (to coda) B {1. (D.C. al coda)} (coda) |: Y [1. P] [2. Q] :| Z`
+  with_tool(() => {
+    expect run_command("--verses 1", input: "{source}\n") == CommandResult {
+      exit_code: 1,
+      stdout: "verse 1  A\nverse 1  B\nverse 1  A\nverse 1  Y\nverse 1  Q\nverse 1  Z\n",
+      stderr: "<stdin>:1:62: bar P is never sung: it is in an ending that is never taken\n",
+    }
+  })
+}
+
 test "a shortened song keeps the widths of its columns" with scenarios {
   with_tool(() => {
     expect run_command("--verses 2", input: "(verses 10)\n|: A [1. B] [2. C] :|\n")
