@@ -54,6 +54,11 @@ fn report_unsung(file: cli.File?, parsed: Song, sung: Route, shortened: Shortene
       and place == bar.place
   }
 
+  // No report says that singers don't go to the coda when they do in the song that's printed.
+  claim if (shortened?.route else sung).coda is not none {
+    every unsung.reason returned given { given is not :coda_not_entered | :coda_too_early }
+  }
+
   claim result == if print_at.calls.size == 0 { 0 } else { 1 }
 
   missed = unsung.find(parsed, sung, shortened)

@@ -504,7 +504,7 @@ test "so does a fixed set of songs with passages" with scenarios {
 }
 
 // What a cut does to a song, besides leaving verses out.
-type Effect = refused_anyway | new_loop | fewer_reports | new_close | nothing
+type Effect = refused_anyway | new_loop | new_reason | fewer_reports | new_close | nothing
 
 fn lines_in(verse: Int, outcome: CommandResult) -> List<Str> {
   outcome.stdout.lines().filter(line => line.starts_with("verse {verse} "))
@@ -532,9 +532,17 @@ fn compare_shortened(seed: u64, has_passages: Bool) -> Effect {
     return :new_loop
   }
 
-  // A report's third word is the name of its bar.
-  reports = whole.stderr.lines().filter(line => not short.sings(line.words().list()[2]))
-  stderr = reports.map(line => "{line}\n").join("")
+  var stderr = ""
+  for report in whole.stderr.lines() {
+    name = report.words().list()[2]  // A report's third word is the name of its bar.
+    if short.sings(name) { continue }
+    if short.skips_in_coda(name) {
+      stderr.add("{report.cut_last(':').0}: it is in an ending that is never taken\n")
+    } else {
+      stderr.add("{report}\n")
+    }
+  }
+
   expect outcome == CommandResult { exit_code: if stderr == "" { 0 } else { 1 }, stdout, stderr }
 
   cued = run_command("--cues --verses '{list}'", input: source)
@@ -548,6 +556,7 @@ fn compare_shortened(seed: u64, has_passages: Bool) -> Effect {
   expect run_command("--verses '{list}' --max-steps {steps}", input: source) == outcome
   expect run_command("--verses '{list}' --max-steps {steps - 1}", input: source).exit_code == 2
 
+  if stderr.lines().any(report => not whole.stderr.lines().has(report)) { return :new_reason }
   if stderr != whole.stderr { return :fewer_reports }
   if lines_in(highest, cued) == lines_in(highest, whole) { :nothing } else { :new_close }
 }
@@ -568,6 +577,8 @@ test "a fixed set of shortened songs matches the model, and has varied outcomes"
     for effect in [Effect.refused_anyway, :fewer_reports, :new_close, :nothing] {
       expect effects.count(found => found == effect) >= 5
     }
+
+    expect effects.has(:new_reason)  // About one song in 300 has one.
   })
 }
 

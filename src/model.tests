@@ -155,6 +155,12 @@ pub fn Sample.sings(self, name: Str) -> Bool {
   })
 }
 
+// Says whether singers enter the coda, and go past this bar of it in another pass's ending.
+pub fn Sample.skips_in_coda(self, name: Str) -> Bool {
+  passed = @sing_verse(@chosen[@chosen.size - 1]) else panic("the song ends")
+  bars_in(@coda).any(bar => bar.name == name and passed.has(:skipped(bar)))
+}
+
 // Returns the name of each bar that no verse sings, and the reason.
 pub fn Sample.unsung(self) -> List<(Text, Text)> {
   var passed = List<Mark>()
