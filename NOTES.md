@@ -33,6 +33,7 @@ With `--verses`, the highest chosen verse stands in for the last. It's the last 
     - a count on a later line than its `:|`, at the count
     - a bar's name that touches the closing quote before it, at that name
     - U+000B, U+000C, U+0085, U+2028 or U+2029 in a comment, at that character
+11. No report says that singers don't go to the coda when the lines just printed do.
 
 ## Other rules that a user would notice
 - Only a song's first mistake is reported, as `FILE:LINE:COLUMN: error: …`. A mistake that
@@ -44,7 +45,6 @@ With `--verses`, the highest chosen verse stands in for the last. It's the last 
 - A bad `--verses` is refused after any mistake in the song's notation, but before a loop or the limit
   on steps. Those two are looked for in the whole song first, and then in the shortened one.
 - `last-last` is a range, so it doesn't name a verse that stands in for the last.
-- With `--verses`, an unsung bar is given the reason that it has in the whole song.
 - Columns count characters, and a line ends with LF, CR LF or CR. Between bars, the five characters
   of rule 10 are spaces.
 - A song is UTF-8, and needs at least one bar.

@@ -93,6 +93,8 @@ verse 2  Amen     Amen
   `3-last`, name the same verses as before.
 - **A cut neither brings reports nor hides mistakes.** A bar is only reported if neither the whole song
   nor the shortened one sings it. Each of the two has to end, and to be within the limit on steps.
+- **A report has the reason that it has in the whole song,** unless its bar is in the coda and the
+  shortened song enters that. Then the reason is `it is in an ending that is never taken`.
 
 Bars that no verse sings go to standard error, each with its line and column:
 

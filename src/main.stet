@@ -65,7 +65,7 @@ fn report_unsung(file: cli.File?, parsed: Song, sung: Route, shortened: Shortene
   reach = unsung.Reach(parsed, sung)
   for at in missed {
     bar = parsed.bar_at(at)
-    reason = unsung.reason(parsed, sung, reach, at)
+    reason = unsung.reason(parsed, sung, shortened, reach, at)
     print_at(file, bar.place, "bar {bar.name} is never sung: {reason.explanation}")
   }
 

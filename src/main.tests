@@ -362,12 +362,18 @@ test "a bar that only the shortened song sings isn't reported" with scenarios {
 test "a bar of a coda that only the shortened song enters is reported for its ending"
     with scenarios {
   source = `(verses 3) A (to coda) B {1. (D.C. al coda)} (coda) |: Y [1. P] [2. Q] :| Z`
+  no_jump = `(verses 2) A (fine) (to coda) {2. (D.C. al fine)} {last. (D.C. al coda)}`
+    + "\n(coda) |: [1. P] [2.] :|"
   with_tool(() => {
     expect run_command("--verses 1", input: "{source}\n") == CommandResult {
       exit_code: 1,
       stdout: "verse 1  A\nverse 1  B\nverse 1  A\nverse 1  Y\nverse 1  Q\nverse 1  Z\n",
       stderr: "<stdin>:1:62: bar P is never sung: it is in an ending that is never taken\n",
     }
+
+    expect run_command("", input: no_jump).stderr.ends_with("no jump leads to the coda\n")
+    expect run_command("--verses 1", input: no_jump).stderr
+      == "<stdin>:2:15: bar P is never sung: it is in an ending that is never taken\n"
   })
 }
 

@@ -111,14 +111,20 @@ spec fn leaves_for_coda(legs: [Leg]) -> Bool {
   legs.last() is some(leg) and harms.leaves_at(leg, :coda)
 }
 
-// Says why the bar at this position, which `find` returned, is never sung.
-pub fn reason(song: Song, route: Route, reach: Reach, at: Size) -> Reason {
+// Says why the bar at this position, which `find` returned, is never sung. It's the whole song's
+// reason, unless the bar is in a coda that the shortened song enters.
+pub fn reason(song: Song, route: Route, shortened: Shortened?, reach: Reach, at: Size) -> Reason {
   proved require reach.is_of(song, route)
   claim if song.is_whole()
       and rules.is_route(song, route)
       and song.items.get(at) is some(:bar(_))
-      and not sings(route, at) {
-    is_in_unsung_coda = at >= song.coda_at and route.coda is none
+      and not sings(route, at)
+      and if shortened is some(short) {
+        short.song.has_music_of(song)
+          and rules.is_route(short.song, short.route)
+          and not sings(short.route, at)
+      } {
+    is_in_unsung_coda = at >= song.coda_at and route.coda is none and shortened?.route.coda is none
     is_coda_asked_for = any legs in route.verses { leaves_for_coda(legs) }
     match result {
       :ending_not_taken => harms.is_in_earlier_ending(song, at)
@@ -135,6 +141,9 @@ pub fn reason(song: Song, route: Route, reach: Reach, at: Size) -> Reason {
     }
 
     if route.coda is some(coda) { harms.due_coda_bar_is_sung(song, coda, at) }
+    if shortened is some(short) and short.route.coda is some(coda) {
+      harms.due_coda_bar_is_sung(short.song, coda, at)
+    }
   }
 
   claim (result is :in_a_passage) == any passage in song.passages { is_in_passage(passage, at) }
@@ -144,6 +153,6 @@ pub fn reason(song: Song, route: Route, reach: Reach, at: Size) -> Reason {
     return if at >= reach.end { :after_the_end } else { :ending_not_taken }
   }
 
-  if route.coda is not none { return :ending_not_taken }
+  if route.coda is not none or shortened?.route.coda is not none { return :ending_not_taken }
   if reach.has_exit_to_coda { :coda_too_early } else { :coda_not_entered }
 }

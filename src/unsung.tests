@@ -4,7 +4,8 @@ fn unsung_in(source: Str) -> List<Text> {
   song = parser.parse(source)
   taken = route.unfold(song, 1000)
   reach = Reach(song, taken)
-  find(song, taken, none).map(at => "{song.bar_at(at).name} {reason(song, taken, reach, at).name}")
+  find(song, taken, none)
+    .map(at => "{song.bar_at(at).name} {reason(song, taken, none, reach, at).name}")
 }
 
 test "a bar that's sung at any time isn't reported" {
