@@ -1,9 +1,7 @@
 # Notes
 
 ## Open questions about the spec
-- **Is a bar still reported if only the shortened song sings it?** With `--verses 1`, verse 1 may sing
-  a coda that the whole song never reaches. The ticket only rules out new reports. Here rule 4
-  decides: a bar that's printed isn't reported, so the exit code can be 0 where the whole song's is 1.
+None.
 
 ## Rules that must always hold
 With `--verses`, the highest chosen verse stands in for the last. It's the last verse of rule 2, and

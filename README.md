@@ -90,9 +90,11 @@ verse 2  Amen     Amen
 - **The highest chosen verse stands in for the last.** It sings the coda if it leaves for it, and a
   passage that lists `last` by itself, as `{last. Amen}` and `{1, last. Tag}` do. There it has its own
   words if the passage names it anyway, and otherwise the last verse's. Numbers and ranges, even
-  `3-last`, name the same verses as before.
+  `3-last`, name the same verses as before. So a cut that leaves out verse 3 leaves out
+  `{3. (D.C. al coda)}` and its coda, with no warning. Write `{last. (D.C. al coda)}` to keep them.
 - **A cut neither brings reports nor hides mistakes.** A bar is only reported if neither the whole song
-  nor the shortened one sings it. Each of the two has to end, and to be within the limit on steps.
+  nor the shortened one sings it, so the exit code can be 0 where the whole song's is 1. Each of the
+  two has to end, and to be within the limit on steps.
 - **A report has the reason that it has in the whole song,** unless its bar is in the coda and the
   shortened song enters that. Then the reason is `it is in an ending that is never taken`.
 
@@ -128,6 +130,19 @@ written. If standard error can't be, the reports are lost and the exit code stay
 | `\|`, `# text` | A plain barline, and a comment. Both are ignored. Leave a space between a name and its comment. |
 
 **Keep the parentheses.** A direction without them, like `verses 2` or `D. C.`, may be read as bars.
+
+**These slips are refused,** since they would give a wrong order:
+
+| The slip | Write | Or, if a bar was meant |
+|-|-|-|
+| A `-` next on the line after an ending's or a passage's dot, as in `[2. - 4` or `{2.-last` | `[2-4.`, `{2-last.` | `[2. \| -4` |
+| A digit that touches a `:\|`, as in `:\|3` | `:\|x3` | `:\| 3` |
+| A count on a later line than its `:\|` | `:\| x3`, on one line | A name that isn't `x` and a number |
+| A bar's name that touches a closing quote, as in `"Sing "Amen" now"` | `"Sing \"Amen\" now"` | `"Sing" Amen` |
+| U+000B, U+000C, U+0085, U+2028 or U+2029 in a comment, which may look like a new line | A space | A plain line break |
+
+**Some slips can't be told from what was meant,** and are read as bars with no warning. `[2. 3.C]` has
+a bar `3.C`, `{1.2 A}` has a bar `2`, and `A 'Row me over'` is four bars.
 
 - **Repeats can nest,** and an ending belongs to the innermost. If a repeat has endings, each pass
   needs exactly one, which may be empty, as in `[2.]`.
@@ -195,7 +210,10 @@ stops, and whether a passage names a verse, including one that stands in for the
   standard output is found to be lost, the exit code is 3, and no report is promised.
 - The reason that's worked out for an unsung bar fits where it is: in a passage, in an earlier ending,
   past the jump that ends each verse, in a coda that no verse leaves for, or in one that only earlier
-  verses leave for. A bar in a passage always gets the first of those.
+  verses leave for. A bar in a passage always gets the first of those. With `--verses`, the verses
+  meant here are the whole song's.
+- If the song that's printed enters the coda, no reason that's worked out says that singers don't go
+  there.
 
 **Also proved:**
 
@@ -215,13 +233,13 @@ indexes and sums that aren't proved safe are checked as it runs.
 - That a verse's route is the one it would take with its own passages unbraced and all others rubbed
   out.
 - Which verse an endless loop is reported for.
-- Which songs are refused for a mistake, which mistake is reported, and the line and column that a
-  bar or a mistake is given.
+- Which songs are refused for a mistake, including the slips above, which mistake is reported, and the
+  line and column that a bar or a mistake is given.
 - What cues and errors say, including a cue's numbers, and whether it says `to the coda` or
   `to the next verse`.
 - That a report is printed, with its bar's place, name and reason, and that with `--verses` the reason
-  is the whole song's. If it says that an ending is never taken, only that it's an earlier ending is
-  proved.
+  is the whole song's, except in a coda that the shortened song enters. If it says that an ending is
+  never taken, only that it's an earlier ending is proved.
 - That lost output is noticed, as on a full disk.
 - The widths of the columns, the options, reading the input, and exit code 2.
 

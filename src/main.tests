@@ -350,6 +350,15 @@ test "cutting verses brings no new report, and keeps the old ones" with scenario
   })
 }
 
+test "a cut loses the coda with its verse's jump, unless that's for the last" with scenarios {
+  source = `(verses 3) A (to coda) {3. (D.C. al coda)} (coda) Z`
+  with_tool(() => {
+    expect run_command("--verses 2", input: source) == printed(["verse 2  A"])
+    expect run_command("--verses 2", input: source.replace("3.", "last."))
+      == printed(["verse 2  A", "verse 2  A", "verse 2  Z"])
+  })
+}
+
 test "a bar that only the shortened song sings isn't reported" with scenarios {
   source = `(verses 2) A (to coda) {1. (D.C. al coda)} (coda) Z`
   with_tool(() => {

@@ -320,6 +320,12 @@ test "a bar can begin with a dash, after a barline, a line's end or another bar"
   expect bars(each("|: [1.] [2.{lead}-4] :|", "\{1.{lead}-4}")).last()?.name == "-4"
 }
 
+test "a slip that can't be told from what was meant is read as bars" {
+  expect bars("|: [1.] [2. 3.C] :|").map(bar => bar.name) == ["3.C"]
+  expect bars(`(verses 2) {1.2 A}`).map(bar => bar.name) == ["2", "A"]
+  expect bars("A 'Row me over'").map(bar => bar.name) == ["A", "'Row", "me", "over'"]
+}
+
 test "a bar's name can resemble verses" {
   expect bars(`{1. last} {1. 2} {1. | 3.} {1. last2.} |: [1. Last.] [2.] :|`).map(bar => bar.name)
     == ["last", "2", "3.", "last2.", "Last."]
