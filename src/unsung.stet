@@ -140,6 +140,7 @@ pub fn reason(song: Song, route: Route, shortened: Shortened?, reach: Reach, at:
       harms.due_bar_is_sung(song, index + 1, legs, at)
     }
 
+    // Whichever song enters the coda sings all of it but its earlier endings.
     if route.coda is some(coda) { harms.due_coda_bar_is_sung(song, coda, at) }
     if shortened is some(short) and short.route.coda is some(coda) {
       harms.due_coda_bar_is_sung(short.song, coda, at)
