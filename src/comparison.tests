@@ -1,8 +1,33 @@
 // Runs the command on made-up songs, and compares its answers with the model's.
 import server/scenarios { CommandResult, run_command }
 import ./main { with_tool }
-import ./model
+import ./model { Sample }
 import ./unsung
+
+// The outcome for a song that's accepted, with these bars and these reports.
+fn accepted(stdout: Str, stderr: Str) -> CommandResult {
+  CommandResult { exit_code: if stderr == "" { 0 } else { 1 }, stdout, stderr }
+}
+
+// The song is refused for a loop. If it `names_verse`, that's the first that never ends.
+fn expect_endless(outcome: CommandResult, sample: Sample, names_verse: Bool) {
+  verse = sample.first_endless_verse() else panic("the song never ends")
+  which = if names_verse { " in verse {verse}" } else { "" }
+  expect outcome.exit_code == 2 and outcome.stdout == ""
+  expect outcome.stderr.contains("error: endless loop")
+  expect outcome.stderr.ends_with("){which}\n")
+}
+
+// With --cues, every step has a line, but for the start of a verse.
+fn steps_in(sample: Sample, cued: CommandResult) -> Int {
+  sample.chosen.size + cued.stdout.lines().size
+}
+
+// The song has this outcome with a limit of just this many steps, and is refused with one fewer.
+fn expect_steps(steps: Int, options: Str, source: Str, outcome: CommandResult) {
+  expect run_command("--max-steps {steps} {options}", input: source) == outcome
+  expect run_command("--max-steps {steps - 1} {options}", input: source).exit_code == 2
+}
 
 // Runs a made-up song, compares the outcome with the model's, and returns it.
 fn compare_with_model(seed: u64, has_passages: Bool) -> CommandResult {
@@ -11,11 +36,7 @@ fn compare_with_model(seed: u64, has_passages: Bool) -> CommandResult {
   page = model.lay_out(tokens, seed)
   outcome = run_command("", input: page.source)
   stdout = sample.listing() else {
-    expect outcome.exit_code == 2 and outcome.stdout == ""
-    expect outcome.stderr.contains("error: endless loop")
-    verse = sample.first_endless_verse() else panic("the song never ends")
-    which = if page.source.has('}') { " in verse {verse}" } else { "" }
-    expect outcome.stderr.ends_with("){which}\n")
+    expect_endless(outcome, sample, names_verse: page.source.has('}'))
     return outcome
   }
 
@@ -25,7 +46,7 @@ fn compare_with_model(seed: u64, has_passages: Bool) -> CommandResult {
     stderr.add("<stdin>:{place}: bar {name} is never sung: {reason}\n")
   }
 
-  expect outcome == CommandResult { exit_code: if stderr == "" { 0 } else { 1 }, stdout, stderr }
+  expect outcome == accepted(stdout, stderr)
 
   // Cues only add lines.
   cued = run_command("--cues", input: page.source)
@@ -37,10 +58,7 @@ fn compare_with_model(seed: u64, has_passages: Bool) -> CommandResult {
   expect skips_and_bars.map(line => "{line.cut_text(" on line").0}\n").join("")
     == sample.listing(has_skips: true)
 
-  // Every step has a line there, but for the start of a verse.
-  steps = sample.verses + cued.stdout.lines().size
-  expect run_command("--max-steps {steps}", input: page.source) == outcome
-  expect run_command("--max-steps {steps - 1}", input: page.source).exit_code == 2
+  expect_steps(steps_in(sample, cued), "", page.source, outcome)
   outcome
 }
 
@@ -62,12 +80,12 @@ fn compare_fixed_set(has_passages: Bool, reasons: [unsung.Reason]) {
   }
 }
 
-test "a fixed set of songs matches the model, and has plenty of each outcome" with scenarios {
+test "fixed songs without passages match the model, with plenty of each outcome" with scenarios {
   set_time_limit(120s)
   with_tool(() => compare_fixed_set(false, [:ending_not_taken, :after_the_end, :coda_not_entered]))
 }
 
-test "so does a fixed set of songs with passages" with scenarios {
+test "fixed songs with passages match the model, with plenty of each outcome" with scenarios {
   set_time_limit(120s)
   with_tool(() => compare_fixed_set(true, unsung.Reason.all))
 }
@@ -94,10 +112,7 @@ fn compare_shortened(seed: u64, has_passages: Bool) -> Effect {
   }
 
   stdout = short.listing() else {
-    verse = short.first_endless_verse() else panic("the song never ends")
-    expect outcome.exit_code == 2 and outcome.stdout == ""
-    expect outcome.stderr.contains("error: endless loop")
-    expect outcome.stderr.ends_with(") in verse {verse}\n")
+    expect_endless(outcome, short, names_verse: true)
     return :new_loop
   }
 
@@ -112,7 +127,7 @@ fn compare_shortened(seed: u64, has_passages: Bool) -> Effect {
     }
   }
 
-  expect outcome == CommandResult { exit_code: if stderr == "" { 0 } else { 1 }, stdout, stderr }
+  expect outcome == accepted(stdout, stderr)
 
   cued = run_command("--cues --verses '{list}'", input: source)
   highest = short.chosen[short.chosen.size - 1]
@@ -120,10 +135,8 @@ fn compare_shortened(seed: u64, has_passages: Bool) -> Effect {
   expect cued.stdout.lines() == earlier + lines_in(highest, cued)
 
   // Each of the two songs has to be within the limit by itself.
-  steps =
-    max(sample.verses + whole.stdout.lines().size, short.chosen.size + cued.stdout.lines().size)
-  expect run_command("--verses '{list}' --max-steps {steps}", input: source) == outcome
-  expect run_command("--verses '{list}' --max-steps {steps - 1}", input: source).exit_code == 2
+  steps = max(steps_in(sample, whole), steps_in(short, cued))
+  expect_steps(steps, "--verses '{list}'", source, outcome)
 
   if stderr.lines().any(report => not whole.stderr.lines().has(report)) { return :new_reason }
   if stderr != whole.stderr { return :fewer_reports }
@@ -136,7 +149,7 @@ test "any song is shortened as the model shortens it" (seed: u64) with scenarios
   })
 }
 
-test "a fixed set of shortened songs matches the model, and has varied outcomes" with scenarios {
+test "fixed songs that are shortened match the model, with varied outcomes" with scenarios {
   set_time_limit(120s)
   with_tool(() => {
     var effects = List<Effect>()
