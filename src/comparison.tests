@@ -1,7 +1,10 @@
 // Runs the command on made-up songs, and compares its answers with the model's.
 import server/scenarios { CommandResult, run_command }
 import ./main { with_tool }
-import ./model { Sample }
+import ./model/composer
+import ./model/copyist
+import ./model/music { Sample }
+import ./model/singer
 import ./unsung
 
 // The outcome for a song that's accepted, with these bars and these reports.
@@ -11,7 +14,7 @@ fn accepted(stdout: Str, stderr: Str) -> CommandResult {
 
 // The song is refused for a loop. If it `names_verse`, that's the first that never ends.
 fn expect_endless(outcome: CommandResult, sample: Sample, names_verse: Bool) {
-  verse = sample.first_endless_verse() else panic("the song never ends")
+  verse = singer.first_endless_verse(sample) else panic("the song never ends")
   which = if names_verse { " in verse {verse}" } else { "" }
   expect outcome.exit_code == 2 and outcome.stdout == ""
   expect outcome.stderr.contains("error: endless loop")
@@ -31,17 +34,17 @@ fn expect_steps(steps: Int, options: Str, source: Str, outcome: CommandResult) {
 
 // Runs a made-up song, compares the outcome with the model's, and returns it.
 fn compare_with_model(seed: u64, has_passages: Bool) -> CommandResult {
-  sample = model.compose(seed, has_passages)
-  tokens = sample.tokens(seed)
-  page = model.lay_out(tokens, seed)
+  sample = composer.compose(seed, has_passages)
+  tokens = copyist.tokens_of(sample, seed)
+  page = copyist.lay_out(tokens, seed)
   outcome = run_command("", input: page.source)
-  stdout = sample.listing() else {
+  stdout = singer.listing(sample) else {
     expect_endless(outcome, sample, names_verse: page.source.has('}'))
     return outcome
   }
 
   var stderr = ""
-  for (name, reason) in sample.unsung() {
+  for (name, reason) in singer.unsung(sample) {
     place = page.places[tokens.find(name) else panic("every bar is written")]
     stderr.add("<stdin>:{place}: bar {name} is never sung: {reason}\n")
   }
@@ -56,7 +59,7 @@ fn compare_with_model(seed: u64, has_passages: Bool) -> CommandResult {
   skips_and_bars =
     cued.stdout.lines().filter(line => line.contains("  > skip") or not line.contains("  > "))
   expect skips_and_bars.map(line => "{line.cut_text(" on line").0}\n").join("")
-    == sample.listing(has_skips: true)
+    == singer.listing(sample, has_skips: true)
 
   expect_steps(steps_in(sample, cued), "", page.source, outcome)
   outcome
@@ -99,19 +102,19 @@ fn lines_in(verse: Int, outcome: CommandResult) -> List<Str> {
 
 // Runs a made-up song with some of its verses, and compares it with the model and the whole song.
 fn compare_shortened(seed: u64, has_passages: Bool) -> Effect {
-  sample = model.compose(seed, has_passages)
-  source = model.lay_out(sample.tokens(seed), seed).source
+  sample = composer.compose(seed, has_passages)
+  source = copyist.lay_out(copyist.tokens_of(sample, seed), seed).source
   whole = run_command("--cues", input: source)
   expect run_command("--cues --verses last,1-last", input: source) == whole
 
-  (short, list) = sample.shortened(seed)
+  (short, list) = copyist.shortened(sample, seed)
   outcome = run_command("--verses '{list}'", input: source)
   if whole.exit_code == 2 {
     expect outcome == whole
     return :refused_anyway
   }
 
-  stdout = short.listing() else {
+  stdout = singer.listing(short) else {
     expect_endless(outcome, short, names_verse: true)
     return :new_loop
   }
@@ -119,8 +122,8 @@ fn compare_shortened(seed: u64, has_passages: Bool) -> Effect {
   var stderr = ""
   for report in whole.stderr.lines() {
     name = report.words().list()[2]  // A report's third word is the name of its bar.
-    if short.sings(name) { continue }
-    if short.skips_in_coda(name) {
+    if singer.sings(short, name) { continue }
+    if singer.skips_in_coda(short, name) {
       stderr.add("{report.cut_last(':').0}: it is in an ending that is never taken\n")
     } else {
       stderr.add("{report}\n")

@@ -1,7 +1,8 @@
 // Runs the command on made-up songs that have been damaged.
 import server/scenarios { run_command }
 import ./main { with_tool }
-import ./model
+import ./model/composer
+import ./model/copyist
 
 const pieces: List<Text> = [
   "A",
@@ -45,7 +46,7 @@ test "any jumble of notation is sung or refused, and never crashes" (
   has_passages: Bool,
 ) with scenarios {
   // The jumble replaces one token of a valid song, so that it gets past the first checks.
-  var lines = model.compose(seed, has_passages).tokens(seed)
+  var lines = copyist.tokens_of(composer.compose(seed, has_passages), seed)
   lines[Int(seed) % lines.size] = picks.map(pick => pieces[Int(pick) % pieces.size]).join(" ")
   with_tool(() => {
     outcome = run_command("--max-steps 5000", input: lines.join("\n"))
