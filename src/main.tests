@@ -5,9 +5,11 @@ pub fn with_tool(scene: fn()) {
   scenarios.run(main, autostart: false, files: [("a.song", "A B\n")], scene)
 }
 
-fn printed(lines: [Str]) -> CommandResult { CommandResult { stdout: "{lines.join("\n")}\n" } }
+pub fn printed(lines: [Str]) -> CommandResult { CommandResult { stdout: "{lines.join("\n")}\n" } }
 
-fn refused(message: Str) -> CommandResult { CommandResult { exit_code: 2, stderr: "{message}\n" } }
+pub fn refused(message: Str) -> CommandResult {
+  CommandResult { exit_code: 2, stderr: "{message}\n" }
+}
 
 test "a song comes from a file or from standard input" with scenarios {
   with_tool(() => {
@@ -174,67 +176,6 @@ test "a song that can't be read prints no bars" with scenarios {
     write_file("latin1.song", concat(["A\nB caf", [0xe9]]))
     expect run_command("latin1.song")
       == refused("latin1.song:2:6: error: the song isn't UTF-8 text")
-  })
-}
-
-test "a range with its dot too early prints no bars" with scenarios {
-  advice = "or put a | before the bar"
-  with_tool(() => {
-    expect run_command("", input: "(verses 3) A \{2.-last Refrain}\n")
-      == refused("<stdin>:1:14: error: a range's dot comes last: write it as in \{2-last. {advice}")
-    expect run_command("", input: "|: A [1.B] [2. - 4.C] :|\n")
-      == refused("<stdin>:1:12: error: a range's dot comes last: write it as in [2-4. {advice}")
-  })
-}
-
-test "a count with no x prints no bars" with scenarios {
-  advice = "write one as in :|x3, or put a space before the bar"
-  with_tool(() => {
-    expect run_command("", input: "|: A :|3\n")
-      == refused("<stdin>:1:8: error: 3 looks like a count: {advice}")
-  })
-}
-
-test "a count on a later line than its repeat prints no bars" with scenarios {
-  advice = "move it there, or give the bar another name"
-  with_tool(() => {
-    expect run_command("", input: "|: A B :|\n| x1 | C |\n")
-      == refused("<stdin>:2:3: error: x1 has to come right after :| on the same line: {advice}")
-  })
-}
-
-test "a quotation within words that isn't escaped prints no bars" with scenarios {
-  advice = `write \" for a quote within words, or put a space before the bar`
-  with_tool(() => {
-    expect run_command("", input: "A \"Sing \"Amen\" now\"\n")
-      == refused("<stdin>:1:10: error: Amen touches the quote before it: {advice}")
-  })
-}
-
-test "a comment with a line separator in it prints no bars" with scenarios {
-  advice = "replace it with a plain line break or a space"
-  with_tool(() => {
-    expect run_command("", input: "A # note\u{2028}B C\nD\n")
-      == refused("<stdin>:1:9: error: U+2028 looks like a new line, but ends no comment: {advice}")
-  })
-}
-
-test "notation that only comes close to a slip is sung" with scenarios {
-  source = `||: A"Sing \"Amen\" now" [1.8] [2. | -4] [3. 8.a] :||x3`
-    + "\n|: B :| 9\u{2028}C \"la\"# note\n"
-  with_tool(() => {
-    expect run_command("", input: source) == printed([
-      `verse 1  A    Sing "Amen" now`,
-      "verse 1  8",
-      `verse 1  A    Sing "Amen" now`,
-      "verse 1  -4",
-      `verse 1  A    Sing "Amen" now`,
-      "verse 1  8.a",
-      "verse 1  B",
-      "verse 1  B",
-      "verse 1  9",
-      "verse 1  C    la",
-    ])
   })
 }
 

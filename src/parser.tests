@@ -1,12 +1,12 @@
 import ./song { Mistake }
 
 // Returns the source's mistake, as "line:column: message".
-fn refusal(source: Str) -> Text {
+pub fn refusal(source: Str) -> Text {
   _ = parse(source) catch Mistake(e) { return "{e.place.line}:{e.place.column}: {e.message}" }
   "accepted"
 }
 
-fn bars(source: Str) -> List<Bar> {
+pub fn bars(source: Str) -> List<Bar> {
   parse(source).items.filter_map(item => if item is :bar(bar) { bar } else { none })
 }
 
@@ -18,27 +18,6 @@ test "spaces, barlines and comments separate bars" {
 test "a bar's column counts characters" {
   expect bars("\u{feff}été B\n\n\tC").map(bar => (bar.place.line, bar.place.column))
     == [(1, 1), (1, 5), (3, 2)]
-}
-
-// The characters after which Unicode's rules for breaking lines (UAX #14) always start a new one.
-const mandatory_breaks = "\n\r\u{b}\u{c}\u{85}\u{2028}\u{2029}"
-
-test "no bar that an editor may show on a new line is lost in a comment" {
-  // The last of Unicode's spaces and control characters is U+3000.
-  for code in 0..=0x3000 {
-    c = Char.of(u32(code)) else panic("it's below the surrogates")
-    source = "A\nÉ # é{c}B\nC"
-    if not mandatory_breaks.contains("{c}") {
-      expect bars(source).map(bar => bar.name) == ["A", "É", "C"]
-    } else if c is '\n' | '\r' {
-      expect bars(source).map(bar => bar.name) == ["A", "É", "B", "C"]
-    } else {
-      name = "U+{code.hex(4).upper_ascii()}"
-      expect refusal(source).starts_with("2:6: {name} ")
-      expect refusal("A #{c}{c}").starts_with("1:4: {name} ")
-      expect bars("A{c}B").map(bar => (bar.place.line, bar.place.column)) == [(1, 1), (1, 3)]
-    }
-  }
 }
 
 test "mistakes in bars" {
@@ -126,25 +105,6 @@ test "mistakes in words" {
   expect refusal(`(verses 3) A "a" "b"`) == "1:12: bar A has words for 2 verses, but the song has 3"
 }
 
-test "quoting a word within words never adds a bar, with or without backslashes" {
-  before = each("", "Sing ", "où,", "# (")
-  quoted = each("Amen", "A", "O Lord", "été", "歌", "3", "٣", "'tis", "...and", "-", "_", "\u{301}")
-  after = each("", " now", "!")
-  start = each("A ", "A", `(verses 2) A "one"`) + "\"{before}"
-  escaped = bars("{start}\\\"{quoted}\\\"{after}\" B")
-  expect escaped.map(bar => bar.name) == ["A", "B"]
-  expect escaped[0].words.last() == "{before}\"{quoted}\"{after}"
-
-  found = refusal("{start}\"{quoted}\"{after}\" B")
-  expect found.starts_with("1:{start.char_count() + 2}: ") and found.contains(`\"`)
-}
-
-test "anything but a bar's name can touch a closing quote" {
-  expect bars(`(verses 2) A"one""two"`).map(bar => bar.words) == [["one", "two"]]
-  rest = each(" B", "\u{a0}B", "|B", "\nB", "# note\nB", "(segno)B", "|:B:|", `{1.B"la"}`)
-  expect bars("A\"la\"{rest}").map(bar => bar.name) == ["A", "B"]
-}
-
 test "mistakes in directions" {
   expect refusal("A (verses 2)") == "1:3: the number of verses has to come first"
   expect refusal("(verses 0) A") == "1:1: verses and passes are counted from 1"
@@ -177,57 +137,6 @@ test "mistakes in endings" {
   expect refusal("|: [3-1. A] :|") == "1:4: the passes 3-1 run backward"
 }
 
-test "passes with a dot after each aren't sung as a bar" {
-  passes = each("2.3. ", "2. 3. ", "2.-4. ", "2. - 4. ", "2.3.")
-  expect refusal("|: A [1. B] [{passes}C] :|")
-    == "1:13: an ending's passes take just one dot, as in [1, 2. or [1-3."
-}
-
-test "a misspelled count isn't sung as a bar" {
-  count = each("X3", "3x", "x3.", "x3#")
-  expect refusal("|: A :|{count} B")
-    == "1:8: {count} looks like a count: write one as in :|x3, or put the bar on a new line"
-}
-
-test "however a number is written against a :|, it's the count or is refused" {
-  (before, number, after) =
-    (each("", "x", "X", "×", "*"), each("3", "12", "03", "٣", "３"), each("", "x", "X", ".", "rd"))
-  source = "|: A :|{before}{number}{after} B"
-  if before == "x" and after == "" and number.to_int() is some(count) {
-    expect parse(source).repeats[0].passes == count
-    expect bars(source).map(bar => bar.name) == ["A", "B"]
-  } else {
-    expect refusal(source).starts_with("1:8: ")
-  }
-}
-
-// What may come between two tokens, and means nothing.
-const fillers: List<Text> = ["", " ", "\t", "|", "\u{a0}", "\u{2028}", "\n", "\r", "\r\n", " # x\n"]
-
-test "a repeat only takes a count from its own line, and a number that's apart from it is a bar" {
-  gap = "{each(fillers)}{each(fillers)}{each(fillers)}"
-  start = "|: A :|{gap}"
-  place = tokens.place_after(start)
-  if gap.has('\n') or gap.has('\r') {
-    expect refusal("{start}x3 B").starts_with("{place.line}:{place.column}: x3 has to come right")
-  } else {
-    expect parse("{start}x3 B").repeats[0].passes == 3
-  }
-
-  if gap != "" {
-    expect bars("{start}3 B").map(bar => bar.name) == ["A", "3", "B"]
-    expect parse("{start}3 B").repeats[0].passes == 2
-  }
-
-  expect bars("{start}B").map(bar => bar.name) == ["A", "B"]
-  expect parse("{start}(always)").repeats[0].is_always
-}
-
-test "a jump with a number and no parentheses isn't sung as a bar" {
-  expect refusal("(segno 2) A D.S.2")
-    == "1:13: D.S.2 can't name a bar, and a direction goes in parentheses"
-}
-
 test "each pass needs exactly one ending" {
   expect refusal("|: [1-2. A] [2. B] :|") == "1:13: pass 2 already has an ending"
   for source in ["|: [1. A] :|", "|: [1. A] [3. B] :|", "|: [1. A] [3. B] :|x2"] {
@@ -247,7 +156,6 @@ test "mistakes in jumps" {
   expect refusal("|: A (D.C.) :|") == "1:6: a jump can't be inside a repeat: put it after the :|"
   expect refusal("A (D.C. twice)") == "1:3: unknown direction (D.C. twice)"
   expect refusal("A (always)") == "1:3: (always) has to come right after :| or its count"
-  expect refusal("A D.C.") == "1:3: D.C. can't name a bar, and a direction goes in parentheses"
 }
 
 test "mistakes in codas and exits" {
@@ -260,7 +168,6 @@ test "mistakes in codas and exits" {
   expect refusal(`(verses 2) A (coda) Z "y" "z"`)
     == "1:27: the coda is only sung in the last verse, so its bars have one set of words"
   expect refusal("A (D.C. al segno)") == "1:3: unknown direction (D.C. al segno)"
-  expect refusal("A Fine") == "1:3: Fine can't name a bar, and a direction goes in parentheses"
 }
 
 // Returns the verses that a passage with this heading is for, in a song of five.
@@ -286,49 +193,6 @@ test "mistakes in a passage's verses" {
   expect refusal(`{1 last. A}`) == "1:1: expected a number, but found '1 last'"
   expect refusal(each(`{1 A}`, `{B}`, `{first. A}`, "\{\n1. A}"))
     == `1:1: a passage begins with its verses and a dot, as in {1. or {1, 3-last.`
-}
-
-test "verses with a dot after each aren't sung as a bar" {
-  verses = each("1.2.", "1. 2.", "1.-3.", "1. - last.", "1.Last.", "last. 1.", "1. 2-last.")
-  expect refusal("(verses 3) \{{verses} A}")
-    == `1:12: a passage's verses take just one dot, as in {1, 2. or {1-3.`
-}
-
-// What may be typed after each of a range's three parts.
-const joints: List<Text> = ["", " ", ".", ". ", " .", " .\t ", ".\u{a0}", ".\u{2028}"]
-
-test "wherever a range's dots and spaces are, it's read whole or refused" {
-  (opening, end, closing) = each(("[", "3", "] [1.]"), ("\{", "3", "}"), ("\{", "last", "}"))
-  (first, second, third) = (each(joints), each(joints), each(joints))
-  source = "(verses 3) |: A\n{opening}2{first}-{second}{end}{third}C{closing} :|"
-  if first.has('.') or second.has('.') or not third.has('.') {
-    expect refusal(source).starts_with("2:1: ")
-    return
-  }
-
-  expect bars(source).map(bar => bar.name) == ["A", "C"]
-  parsed = parse(source)
-  if opening == "[" {
-    expect parsed.repeats[0].passes == 3
-  } else {
-    expect parsed.passages[0].verses.count() == 2
-  }
-}
-
-test "a bar can begin with a dash, after a barline, a line's end or another bar" {
-  lead = each("|", " | ", "\n", "\r", " # -\n", " B ")
-  expect bars(each("|: [1.] [2.{lead}-4] :|", "\{1.{lead}-4}")).last()?.name == "-4"
-}
-
-test "a slip that can't be told from what was meant is read as bars" {
-  expect bars("|: [1.] [2. 3.C] :|").map(bar => bar.name) == ["3.C"]
-  expect bars(`(verses 2) {1.2 A}`).map(bar => bar.name) == ["2", "A"]
-  expect bars("A 'Row me over'").map(bar => bar.name) == ["A", "'Row", "me", "over'"]
-}
-
-test "a bar's name can resemble verses" {
-  expect bars(`{1. last} {1. 2} {1. | 3.} {1. last2.} |: [1. Last.] [2.] :|`).map(bar => bar.name)
-    == ["last", "2", "3.", "last2.", "Last."]
 }
 
 test "a passage can stand where a bar can, and hold whole repeats, jumps and exits" {

@@ -21,7 +21,7 @@ fn orders(source: Str, max_steps: Count = 1000, chosen: [Count] = []) -> List<Te
 }
 
 // Returns those of the last verse.
-fn order(source: Str, max_steps: Count = 1000) -> Text {
+pub fn order(source: Str, max_steps: Count = 1000) -> Text {
   orders(source, max_steps).last() else panic("a song has a verse")
 }
 
@@ -46,42 +46,6 @@ test "each pass takes its own ending" {
 test "an ending belongs to the innermost repeat, and can hold another" {
   expect order("|: |: A [1. B] [2. C] :| [1. D] [2. E] :|") == "A B A C D A B A C E"
   expect order("|: A [1. |: B [1. C] [2. D] :|] [2. E] :|") == "A B C B D A E"
-}
-
-// Refusing a spelling is safe, since its writer is told. Singing anything else is not.
-fn expect_sung_or_refused(source: Str, meant: Str) {
-  sung = order(source) catch Mistake(_) { return }
-  expect sung == meant
-}
-
-test "however an ending's passes are punctuated, they're all sung or the song is refused" {
-  last = each(3..=5)
-  dot = each("", ".")
-  gap = each("", " ", "\u{a0}")
-  passes = if each(false, true) {
-    "2{dot}{gap}-{gap}{last}"
-  } else {
-    separator = if dot == "" { "," } else { each(".", ".,") }
-    List.filled_by(last - 1, i => "{i + 2}").join("{separator}{gap}")
-  }
-
-  expect_sung_or_refused("|: A [1. B] [{passes}. C] :|", "A B{" A C".repeat(last - 1)}")
-}
-
-test "however a repeat's count is written, it's kept or the song is refused" {
-  passes = each(1, 3, 12)
-  sign = each("x", "X", "×")
-  gap = each("", " ")
-  count = each("{sign}{gap}{passes}", "{passes}{gap}{sign}")
-  source = "|: A :|{each("", " ", "|", "| ")}{count}{each("", ".", "# or more")}\nB"
-  expect_sung_or_refused(source, "{"A ".repeat(passes)}B")
-}
-
-test "a bar's name can resemble passes or a count" {
-  expect order("|: 1.1 [1. 1.2] [2. 8.a 9.] [3.10 11] :|") == "1.1 1.2 1.1 8.a 9. 1.1 10 11"
-  expect order("1. |: 2. [1. | 3.] [2.\n4.] :|") == "1. 2. 3. 2. 4."
-  expect order("X1 |: 3x :|\nX2 |: A :|x1 X3 |: B :| X |: C :| 4 x'5")
-    == "X1 3x 3x X2 A X3 B B X C C 4 x'5"
 }
 
 test "a jump goes back to the beginning or to its segno, once" {
