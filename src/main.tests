@@ -11,6 +11,8 @@ pub fn refused(message: Str) -> CommandResult {
   CommandResult { exit_code: 2, stderr: "{message}\n" }
 }
 
+// Input and output
+
 test "a song comes from a file or from standard input" with scenarios {
   with_tool(() => {
     expect run_command("a.song") == printed(["verse 1  A", "verse 1  B"])
@@ -19,6 +21,64 @@ test "a song comes from a file or from standard input" with scenarios {
     expect run_command("--help").stdout.contains("usage")
   })
 }
+
+test "a reader that goes away ends the tool with 141" with scenarios {
+  with_tool(() => {
+    process = start_command("a.song")
+    process.close_output()
+    expect process.wait_for_exit(1m) == 141
+  })
+}
+
+test "a song that can't be read prints no bars" with scenarios {
+  with_tool(() => {
+    expect run_command("x") == refused("unfold: \"x\": no such file or folder")
+    expect run_command("", input: "A ?") == refused("<stdin>:1:3: error: unexpected character '?'")
+
+    write_file("latin1.song", concat(["A\nB caf", [0xe9]]))
+    expect run_command("latin1.song")
+      == refused("latin1.song:2:6: error: the song isn't UTF-8 text")
+  })
+}
+
+test "a byte that isn't UTF-8 is found past a replacement character or a byte order mark"
+    with scenarios {
+  with_tool(() => {
+    write_file("b.song", concat(["A \"\u{fffd}\"\nB caf", [0xe9]]))
+    expect run_command("b.song") == refused("b.song:2:6: error: the song isn't UTF-8 text")
+
+    write_file("c.song", concat(["\u{feff}é ", [0xe9]]))
+    expect run_command("c.song") == refused("c.song:1:3: error: the song isn't UTF-8 text")
+
+    write_file("d.song", concat(["A\r\n", [0xff], "B"]))
+    expect run_command("d.song") == refused("d.song:2:1: error: the song isn't UTF-8 text")
+  })
+}
+
+test "places count lines that end with CR alone" with scenarios {
+  with_tool(() => {
+    expect run_command("", input: "A\r(coda)\r\n Z\r").stderr
+      == "<stdin>:3:2: bar Z is never sung: no jump leads to the coda\n"
+
+    write_file("b.song", concat(["A\rB\r", [0xff]]))
+    expect run_command("b.song") == refused("b.song:3:1: error: the song isn't UTF-8 text")
+  })
+}
+
+test "a message can't recolor the terminal" with scenarios {
+  with_tool(() => {
+    expect run_command("", input: "A (\u{1b}[8m)")
+      == refused(`<stdin>:1:3: error: unknown direction (\x1b[8m)`)
+    expect run_command("", input: "(verses \u{1b}[8m) A")
+      == refused(`<stdin>:1:1: error: expected a number, but found '\x1b[8m'`)
+
+    write_file("b\u{1b}[8m", "A (coda) Z")
+    expect run_command("b\u{1b}[8m").stderr.starts_with(`b\x1b[8m:1:10: bar Z`)
+    expect run_command("b\u{1b}[8m --max-steps 1").stderr.starts_with(`b\x1b[8m: error`)
+  })
+}
+
+// The sung order, and its cues
 
 test "each verse has the same bars, with its own words" with scenarios {
   with_tool(() => {
@@ -127,6 +187,8 @@ test "a skipped passage has a cue, and one that's entered has none" with scenari
   })
 }
 
+// Bars that are never sung
+
 test "unsung bars are reported with their places, beside the sung order" with scenarios {
   with_tool(() => {
     write_file("b.song", "|: A [1. B] [2. C] :|x1 (fine)\n(D.C. al fine) D\n(coda)\n  Z\n")
@@ -158,6 +220,8 @@ test "a bar that its own verses never reach is reported" with scenarios {
   })
 }
 
+// Songs that never end
+
 test "an endless loop prints no bars" with scenarios {
   reason = "singers come back to this jump without being able to leave at a (fine)"
   with_tool(() => {
@@ -165,54 +229,6 @@ test "an endless loop prints no bars" with scenarios {
       == refused("<stdin>:1:3: error: endless loop: {reason}")
     expect run_command("", input: "(verses 3)\nA \{1. (fine)} B (D.C. al fine)\n")
       == refused("<stdin>:2:17: error: endless loop: {reason} in verse 2")
-  })
-}
-
-test "a song that can't be read prints no bars" with scenarios {
-  with_tool(() => {
-    expect run_command("x") == refused("unfold: \"x\": no such file or folder")
-    expect run_command("", input: "A ?") == refused("<stdin>:1:3: error: unexpected character '?'")
-
-    write_file("latin1.song", concat(["A\nB caf", [0xe9]]))
-    expect run_command("latin1.song")
-      == refused("latin1.song:2:6: error: the song isn't UTF-8 text")
-  })
-}
-
-test "a byte that isn't UTF-8 is found past a replacement character or a byte order mark"
-    with scenarios {
-  with_tool(() => {
-    write_file("b.song", concat(["A \"\u{fffd}\"\nB caf", [0xe9]]))
-    expect run_command("b.song") == refused("b.song:2:6: error: the song isn't UTF-8 text")
-
-    write_file("c.song", concat(["\u{feff}é ", [0xe9]]))
-    expect run_command("c.song") == refused("c.song:1:3: error: the song isn't UTF-8 text")
-
-    write_file("d.song", concat(["A\r\n", [0xff], "B"]))
-    expect run_command("d.song") == refused("d.song:2:1: error: the song isn't UTF-8 text")
-  })
-}
-
-test "places count lines that end with CR alone" with scenarios {
-  with_tool(() => {
-    expect run_command("", input: "A\r(coda)\r\n Z\r").stderr
-      == "<stdin>:3:2: bar Z is never sung: no jump leads to the coda\n"
-
-    write_file("b.song", concat(["A\rB\r", [0xff]]))
-    expect run_command("b.song") == refused("b.song:3:1: error: the song isn't UTF-8 text")
-  })
-}
-
-test "a message can't recolor the terminal" with scenarios {
-  with_tool(() => {
-    expect run_command("", input: "A (\u{1b}[8m)")
-      == refused(`<stdin>:1:3: error: unknown direction (\x1b[8m)`)
-    expect run_command("", input: "(verses \u{1b}[8m) A")
-      == refused(`<stdin>:1:1: error: expected a number, but found '\x1b[8m'`)
-
-    write_file("b\u{1b}[8m", "A (coda) Z")
-    expect run_command("b\u{1b}[8m").stderr.starts_with(`b\x1b[8m:1:10: bar Z`)
-    expect run_command("b\u{1b}[8m --max-steps 1").stderr.starts_with(`b\x1b[8m: error`)
   })
 }
 
@@ -226,6 +242,8 @@ test "a song with too many steps prints no bars" with scenarios {
     )
   })
 }
+
+// What --verses prints
 
 test "the chosen verses are sung in rising order, and the highest goes to the coda" with scenarios {
   source =
@@ -269,15 +287,25 @@ test "a verse that stands in for the last has its own words, or else the last ve
   })
 }
 
-test "a song that only loops once it's shortened prints no bars" with scenarios {
-  source = `(verses 3) A {3. (fine)} {last. (D.C. al fine)}`
-  reason = "singers come back to this jump without being able to leave at a (fine)"
+test "a cut loses the coda with its verse's jump, unless that's for the last" with scenarios {
+  source = `(verses 3) A (to coda) {3. (D.C. al coda)} (coda) Z`
   with_tool(() => {
-    expect run_command("--verses 1,3", input: source).exit_code == 0
-    expect run_command("--verses 1,2", input: source)
-      == refused("<stdin>:1:33: error: endless loop: {reason} in verse 2")
+    expect run_command("--verses 2", input: source) == printed(["verse 2  A"])
+    expect run_command("--verses 2", input: source.replace("3.", "last."))
+      == printed(["verse 2  A", "verse 2  A", "verse 2  Z"])
   })
 }
+
+test "a shortened song keeps the widths of its columns" with scenarios {
+  with_tool(() => {
+    expect run_command("--verses 2", input: "(verses 10)\n|: A [1. B] [2. C] :|\n")
+      == printed(["verse 2   A", "verse 2   B", "verse 2   A", "verse 2   C"])
+    expect run_command("--verses 2", input: `(verses 2) {1. Intro} A "la"`)
+      == printed(["verse 2  A      la"])
+  })
+}
+
+// What --verses reports
 
 test "cutting verses brings no new report, and keeps the old ones" with scenarios {
   source = `(verses 3) {1. I} A (to coda) {3. (D.C. al coda) B} (coda) Z`
@@ -287,15 +315,6 @@ test "cutting verses brings no new report, and keeps the old ones" with scenario
       stdout: "verse 2  A\n",
       stderr: "<stdin>:1:50: bar B is never sung: none of its verses reaches it\n",
     }
-  })
-}
-
-test "a cut loses the coda with its verse's jump, unless that's for the last" with scenarios {
-  source = `(verses 3) A (to coda) {3. (D.C. al coda)} (coda) Z`
-  with_tool(() => {
-    expect run_command("--verses 2", input: source) == printed(["verse 2  A"])
-    expect run_command("--verses 2", input: source.replace("3.", "last."))
-      == printed(["verse 2  A", "verse 2  A", "verse 2  Z"])
   })
 }
 
@@ -326,14 +345,7 @@ test "a bar of a coda that only the shortened song enters is reported for its en
   })
 }
 
-test "a shortened song keeps the widths of its columns" with scenarios {
-  with_tool(() => {
-    expect run_command("--verses 2", input: "(verses 10)\n|: A [1. B] [2. C] :|\n")
-      == printed(["verse 2   A", "verse 2   B", "verse 2   A", "verse 2   C"])
-    expect run_command("--verses 2", input: `(verses 2) {1. Intro} A "la"`)
-      == printed(["verse 2  A      la"])
-  })
-}
+// What --verses refuses
 
 test "a bad list of verses prints no bars" with scenarios {
   with_tool(() => {
@@ -370,6 +382,16 @@ test "cutting the verses at fault doesn't save a song" with scenarios {
   })
 }
 
+test "a song that only loops once it's shortened prints no bars" with scenarios {
+  source = `(verses 3) A {3. (fine)} {last. (D.C. al fine)}`
+  reason = "singers come back to this jump without being able to leave at a (fine)"
+  with_tool(() => {
+    expect run_command("--verses 1,3", input: source).exit_code == 0
+    expect run_command("--verses 1,2", input: source)
+      == refused("<stdin>:1:33: error: endless loop: {reason} in verse 2")
+  })
+}
+
 test "the limit on steps applies to the shortened song by itself" with scenarios {
   // The whole song takes 8 steps. Verse 1 takes 5 of them, and 4 more with the coda.
   source = `(verses 2) A (to coda) {1. (D.C. al coda)} (coda) W X Y Z`
@@ -382,13 +404,7 @@ test "the limit on steps applies to the shortened song by itself" with scenarios
   })
 }
 
-test "a reader that goes away ends the tool with 141" with scenarios {
-  with_tool(() => {
-    process = start_command("a.song")
-    process.close_output()
-    expect process.wait_for_exit(1m) == 141
-  })
-}
+// The examples in README.md
 
 const ferry: [u8] = embed "../examples/ferry.song"
 
