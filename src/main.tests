@@ -60,6 +60,13 @@ test "places count lines that end with CR alone" with scenarios {
     expect run_command("", input: "A\r(coda)\r\n Z\r").stderr
       == "<stdin>:3:2: bar Z is never sung: no jump leads to the coda\n"
 
+    expect run_command("", input: "|: A (fine) B :|\r(D.C. al fine with repeats)\r  C\r")
+      == CommandResult {
+        exit_code: 1,
+        stdout: "verse 1  A\nverse 1  B\n".repeat(3) + "verse 1  A\n",
+        stderr: "<stdin>:3:3: bar C is never sung: every verse has ended before it\n",
+      }
+
     write_file("b.song", concat(["A\rB\r", [0xff]]))
     expect run_command("b.song") == refused("b.song:3:1: error: the song isn't UTF-8 text")
   })
@@ -151,6 +158,40 @@ test "cues explain each turn" with scenarios {
   })
 }
 
+test "after a jump, only the repeats that are taken have a cue" with scenarios {
+  source = """
+    I (segno) |: A :| |: B :| (always) (D.S.)
+    (segno 2) |: C [1. D] [2. E] :| (D.S. 2 with repeats)
+    """
+  with_tool(() => {
+    expect run_command("--cues", input: source) == printed([
+      "verse 1  I",
+      "verse 1  A",
+      "verse 1  > repeat: pass 2 of 2",
+      "verse 1  A",
+      "verse 1  B",
+      "verse 1  > repeat: pass 2 of 2",
+      "verse 1  B",
+      "verse 1  > jump on line 1: back to the segno, without repeats",
+      "verse 1  A",
+      "verse 1  B",
+      "verse 1  > repeat: pass 2 of 2",
+      "verse 1  B",
+      "verse 1  C",
+      "verse 1  > ending 2",
+      "verse 1  E",
+      "verse 1  > jump on line 2: back to the segno, with repeats",
+      "verse 1  C",
+      "verse 1  > ending 1",
+      "verse 1  D",
+      "verse 1  > repeat: pass 2 of 2",
+      "verse 1  C",
+      "verse 1  > ending 2",
+      "verse 1  E",
+    ])
+  })
+}
+
 test "a skipped passage has a cue, and one that's entered has none" with scenarios {
   source = "(verses 2)\nA\n(segno)\n|: R [1. S] [2. T] :|\n(to coda)\nU\n"
     + "\{last. (D.S. al coda)}\n(coda)\nZ\n"
@@ -202,6 +243,17 @@ test "unsung bars are reported with their places, beside the sung order" with sc
   })
 }
 
+test "an outer repeat's spare ending is reported, and an inner one's are sung" with scenarios {
+  with_tool(() => {
+    write_file("round.song", "|: A |: B [1. C] [2. D] :| [1. E] [2. F] [3. G] :|x2\n")
+    expect run_command("round.song") == CommandResult {
+      exit_code: 1,
+      stdout: "A B C B D E A B C B D F".words().map(bar => "verse 1  {bar}\n").join(""),
+      stderr: "round.song:1:46: bar G is never sung: it is in an ending that is never taken\n",
+    }
+  })
+}
+
 test "a bar that its own verses never reach is reported" with scenarios {
   with_tool(() => {
     expect run_command("", input: "(verses 2)\nA (fine) B \{2. (D.C. al fine)}\nC \{2. D}\n")
@@ -239,6 +291,9 @@ test "a song with too many steps prints no bars" with scenarios {
       == printed(["verse 1  A", "verse 1  B", "verse 1  C", "verse 1  D", "verse 2  D"])
     expect run_command("a.song --max-steps 2") == refused(
       "a.song: error: the song takes more than 2 steps, so it counts as endless (see --max-steps)"
+    )
+    expect run_command("--max-steps 7", input: "(verses 2) |: A :|\n") == refused(
+      "<stdin>: error: the song takes more than 7 steps, so it counts as endless (see --max-steps)"
     )
   })
 }
@@ -369,6 +424,15 @@ test "a bad list of verses prints no bars" with scenarios {
     ] {
       expect run_command("hymn.song --verses '{list}'") == refused("unfold: --verses: {message}")
     }
+  })
+}
+
+test "a bad list of verses is refused after a mistake, but before a loop" with scenarios {
+  with_tool(() => {
+    expect run_command("--verses 3", input: "(verses 2) A ?\n")
+      == refused("<stdin>:1:14: error: unexpected character '?'")
+    expect run_command("--verses 3", input: "(verses 2) A (D.C. al fine)\n")
+      == refused("unfold: --verses: there is no verse 3: the song has 2")
   })
 }
 

@@ -46,6 +46,18 @@ test "of two mistakes that take the whole song to see, the first is reported" {
   expect refusal("A \"a\" \"b\"\n(fine)") == "1:1: bar A has words for 2 verses, but the song has 1"
 }
 
+test "of two mistakes in a list, an ending's first is reported, but a passage's malformed one" {
+  expect refusal("|: [3-1, 0. A] :|") == "1:4: the passes 3-1 run backward"
+  expect refusal(`(verses 3) {3-1, 0. A}`) == "1:12: verses and passes are counted from 1"
+  expect refusal(`(verses 3) {3-1, 4. A}`) == "1:12: the verses 3-1 run backward"
+}
+
+test "a list is read before its bracket's place is judged, but its verses are looked up after" {
+  expect refusal("A [3-1. B]") == "1:3: the passes 3-1 run backward"
+  expect refusal(`{1. A {0. B}}`) == "1:7: verses and passes are counted from 1"
+  expect refusal(`{1. A {2. B}}`).starts_with("1:7: the passage on line 1 is still open")
+}
+
 // Each line has one mistake, whatever lines are around it. An @ stands for a new bar.
 table Fault     | line: Str             | takes_whole_song: Bool {
   stray         | "@ ?"                 | false
@@ -131,7 +143,7 @@ test "mistakes in endings" {
   expect refusal("|: [1. |: A ] :| :|") == "1:13: this ] has no [ before it in the same repeat"
   expect refusal("|: [1. A] B [2. C] :|")
     == "1:11: only another ending or :| can come after an ending"
-  expect refusal("|: [1 A] :|")
+  expect refusal(each("|: [1 A] :|", "|: [last. A] :|"))
     == "1:4: an ending begins with its passes and a dot, as in [1. or [1, 3-5."
   expect refusal("|: [1,. A] :|") == "1:4: expected a number, but found ''"
   expect refusal("|: [3-1. A] :|") == "1:4: the passes 3-1 run backward"

@@ -73,6 +73,12 @@ test "a slip that can't be told from what was meant is read as bars" {
   expect bars("|: [1.] [2. 3.C] :|").map(bar => bar.name) == ["3.C"]
   expect bars(`(verses 2) {1.2 A}`).map(bar => bar.name) == ["2", "A"]
   expect bars("A 'Row me over'").map(bar => bar.name) == ["A", "'Row", "me", "over'"]
+  expect bars(`A "Sing " Amen " now"`).map(bar => bar.name) == ["A", "Amen"]
+  expect bars("|: A :||3").map(bar => bar.name) == ["A", "3"]
+}
+
+test "a quotation that begins with # can't be told from a comment" {
+  expect bars(`A "Sing "#1" now" B`).map(bar => (bar.name, bar.words)) == [("A", ["Sing "])]
 }
 
 // Refusing a spelling is safe, since its writer is told. Singing anything else is not.
@@ -93,6 +99,12 @@ test "verses with a dot after each aren't sung as a bar" {
   verses = each("1.2.", "1. 2.", "1.-3.", "1. - last.", "1.Last.", "last. 1.", "1. 2-last.")
   expect refusal("(verses 3) \{{verses} A}")
     == `1:12: a passage's verses take just one dot, as in {1, 2. or {1-3.`
+}
+
+test "a second dot is blamed before a dash, and either before a bad number" {
+  expect refusal(each("|: A [1. B] [2.-4. C] :|", "|: A [1. B] [0.2. C] :|"))
+    == "1:13: an ending's passes take just one dot, as in [1, 2. or [1-3."
+  expect refusal("|: [0.-2 A] :|").starts_with("1:4: a range's dot comes last")
 }
 
 test "however an ending's passes are punctuated, they're all sung or the song is refused" {
@@ -198,6 +210,10 @@ test "a repeat only takes a count from its own line, and a number that's apart f
   expect parser.parse("{start}(always)").repeats[0].is_always
 }
 
+test "a name like a count is a bar unless it comes next after a :| on its line" {
+  expect order("|: A :||3\n|: B :|\nX3 |: C :| (always) X4\n") == "A A 3 B B X3 C C X4"
+}
+
 // After a closing quote
 
 test "quoting a word within words never adds a bar, with or without backslashes" {
@@ -211,6 +227,11 @@ test "quoting a word within words never adds a bar, with or without backslashes"
 
   found = refusal("{start}\"{quoted}\"{after}\" B")
   expect found.starts_with("1:{start.char_count() + 2}: ") and found.contains(`\"`)
+}
+
+test "a quoted word that's a direction is refused as one" {
+  expect refusal(`A "I feel "fine" now"`)
+    == "1:12: fine can't name a bar, and a direction goes in parentheses"
 }
 
 test "anything but a bar's name can touch a closing quote" {
