@@ -4,7 +4,7 @@ part proofs/parser
 import ./song {
   Bar, Count, Ending, Exit, Item, Jump, Mistake, PassRange, Passage, Place, Repeat, Song, mistake,
 }
-import ./tokens { JumpWords, Symbol, Token, Verse, VerseRange }
+import ./tokens { JumpWords, Token, Verse, VerseRange }
 import ./verse_set { VerseSet }
 
 // An ending whose ] is still to come.
@@ -36,8 +36,6 @@ type Parser {
   exits: List<(Exit, Place)> = [],
   coda_at: Size? = none,
   bar_places: Map<Text, Place> = Map(),
-  previous: Symbol? = none,
-  previous_line: Int = 0,
 }
   // These are what a Song claims, for one that isn't finished yet.
   claim lists_open_repeats(@open_repeats, @repeats)
@@ -74,7 +72,7 @@ pub fn parse(source: Str) -> Song {
   claim if succeeds { result.is_whole() }
 
   var parser = Parser {}
-  tokens.each_token(source, token => parser.add(token))
+  tokens.each_token(source, (token, previous) => parser.add(token, previous))
   parser.finish()
 }
 
@@ -94,36 +92,34 @@ pub fn parse_choice(list: Str, verses: Count) -> VerseSet {
   }
 }
 
-fn Parser.add(edit self, token: Token) {
+fn Parser.add(edit self, token: Token, previous: Token?) {
   place = token.place
-  if @is_between_endings() and token.symbol is not :ending_start(_) | :repeat_end | :passage_end {
+  if previous?.symbol is some(:ending_end)
+      and token.symbol is not :ending_start(_) | :repeat_end | :passage_end {
     fail mistake(place, "only another ending or :| can come after an ending")
   }
 
   match token.symbol {
     :name(name) => @add_bar(name, place)
-    :words(words) => @add_words(words, place)
-    :verses(count) => @set_verses(count, place)
+    :words(words) => @add_words(words, previous, place)
+    :verses(count) => @set_verses(count, previous, place)
     :repeat_start => @open_repeat(place)
     :repeat_end => @close_repeat(place)
-    :times(count) => @set_times(count, place)
+    :times(count) => @set_times(count, previous, place)
     :ending_start(passes) => @open_ending(passes, place)
     :ending_end => @close_ending(place)
     :passage_start(ranges) => @open_passage(ranges, place)
     :passage_end => @close_passage(place)
-    :always => @set_always(place)
+    :always => @set_always(previous, place)
     :segno(number) => @add_segno(number, place)
     :jump(words) => @add_jump(words, place)
     :exit(exit) => @add_exit(exit, place)
     :coda => @start_coda(place)
   }
-
-  @previous = token.symbol
-  @previous_line = place.line
 }
 
-fn Parser.set_verses(edit self, count: Count, place: Place) {
-  if @previous is not none {
+fn Parser.set_verses(edit self, count: Count, previous: Token?, place: Place) {
+  if previous is not none {
     fail mistake(place, "the number of verses has to come first")
   }
 
@@ -139,12 +135,12 @@ fn Parser.add_bar(edit self, name: Str, place: Place) {
   @items.push(:bar(Bar { name, place }))
 }
 
-fn Parser.add_words(edit self, words: Str, place: Place) {
-  if @previous is not some(:name(_) | :words(_)) {
+fn Parser.add_words(edit self, words: Str, previous: Token?, place: Place) {
+  if previous?.symbol is not some(:name(_) | :words(_)) {
     fail mistake(place, "words have to come right after their bar")
   }
 
-  if @coda_at is not none and @previous is some(:words(_)) {
+  if @coda_at is not none and previous?.symbol is some(:words(_)) {
     fail mistake(
       place,
       "the coda is only sung in the last verse, so its bars have one set of words",
@@ -169,22 +165,16 @@ fn Parser.close_repeat(edit self, place: Place) {
   @items.push(:repeat_end(repeat))
 }
 
-fn Parser.set_times(edit self, count: Count, place: Place) {
-  if @previous is not some(:repeat_end) {
+fn Parser.set_times(edit self, count: Count, previous: Token?, place: Place) {
+  if previous?.symbol is not some(:repeat_end) {
     fail mistake(place, "x{count} has to come right after :|")
-  }
-
-  // On a later line, it may well have been meant as a bar.
-  if place.line != @previous_line {
-    advice = "move it there, or give the bar another name"
-    fail mistake(place, "x{count} has to come right after :| on the same line: {advice}")
   }
 
   @repeats[@just_closed()].times = count
 }
 
-fn Parser.set_always(edit self, place: Place) {
-  if @previous is not some(:repeat_end | :times(_)) {
+fn Parser.set_always(edit self, previous: Token?, place: Place) {
+  if previous?.symbol is not some(:repeat_end | :times(_)) {
     fail mistake(place, "(always) has to come right after :| or its count")
   }
 
@@ -218,8 +208,6 @@ fn Parser.close_ending(edit self, place: Place) {
   :ending(ending) = edit @items[open.at] else panic("an ending was opened there")
   ending.size = size
 }
-
-fn Parser.is_between_endings(self) -> Bool { @previous is some(:ending_end) }
 
 fn Parser.open_passage(edit self, ranges: [VerseRange], place: Place) {
   @expect_no_open_passage("another passage", place)

@@ -1,4 +1,6 @@
 // Splits a song's source into tokens. No token goes past the end of its line.
+part slips
+
 import scan { Scanner }
 import unicode
 import ./song { Count, Exit, PassRange, Place, mistake }
@@ -29,7 +31,8 @@ pub type Verse = number(Count) | last
 // this may still run backward.
 pub data VerseRange { from: Verse, to: Verse? }
 
-pub data Token { symbol: Symbol, place: Place }
+// `end` is the place just past the token.
+pub data Token { symbol: Symbol, place: Place, end: Place }
 
 // A line ends with LF, CR LF or CR, and a byte order mark takes up no column.
 fn lines_of(source: Str) -> List<Str> { source.lines().flat_map(line => line.split('\r').list()) }
@@ -42,26 +45,26 @@ pub fn place_after(start: Str) -> Place {
   Place { line: lines.size, column: lines[lines.size - 1].char_count() }
 }
 
-// Each token is handed over before the next is read, so that mistakes are met in written order.
-pub fn each_token<E>(source: Str, handle: fn(Token) fails E) {
+// Hands over each token, with the one before it. That's done before the next is read, so that
+// mistakes are met in written order.
+pub fn each_token<E>(source: Str, handle: fn(Token, Token?) fails E) {
+  var previous: Token? = none
   for index, line in lines_of(source) {
-    var input = scan.new(line), column = 1, follows_repeat = false
+    var input = scan.new(line), place = Place { line: index + 1, column: 1 }
     while not input.is_at_end() {
       decreases input.rest.size
 
       start = input.offset()
-      place = Place { line: index + 1, column }
-      if read_symbol(edit input, place) is some(symbol) {
-        if symbol is :name(name) {
-          expect_no_quotation(name, line[..start], place)
-          if follows_repeat { expect_no_count(name, line[..start], line[start..], place) }
-        }
-
-        follows_repeat = symbol is :repeat_end
-        handle(Token { symbol, place })
+      found = read_symbol(edit input, place)
+      end = Place { ..place, column: place.column + input.text_since(start).char_count() }
+      if take found is some(symbol) {
+        token = Token { symbol, place, end }
+        expect_no_slip_after(previous, token, line[start..])
+        handle(token, previous)
+        previous = token
       }
 
-      column += input.text_since(start).char_count()
+      place = end
     }
   }
 }
@@ -89,17 +92,6 @@ fn read_symbol(edit input: Scanner, place: Place) -> Symbol? {
   read_word(edit input, place)
 }
 
-// Some editors show these characters as a new line, whose bars mustn't be lost in the comment.
-fn skip_comment(edit input: Scanner, place: Place) {
-  comment =
-    input.eat_chars_while(c => c is not '\u{b}' | '\u{c}' | '\u{85}' | '\u{2028}' | '\u{2029}')
-  if input.peek() is some(c) {
-    at = Place { ..place, column: place.column + 1 + comment.char_count() }
-    advice = "replace it with a plain line break or a space"
-    fail mistake(at, "{describe(c)} looks like a new line, but ends no comment: {advice}")
-  }
-}
-
 fn read_word(edit input: Scanner, place: Place) -> Symbol {
   name = input.eat_chars_while(is_in_name)
   if name.is_empty() {
@@ -111,54 +103,8 @@ fn read_word(edit input: Scanner, place: Place) -> Symbol {
     return :times(to_count(digits, place))
   }
 
-  // A direction that lost its parentheses mustn't quietly become a bar.
-  if is_like_direction(name) {
-    fail mistake(place, "{name} can't name a bar, and a direction goes in parentheses")
-  }
-
+  expect_no_bare_direction(name, place)
   :name(name)
-}
-
-fn is_like_direction(name: Str) -> Bool {
-  lower = name.lower_ascii()
-  lower.replace(".", "")[..] is "dc" | "ds" | "segno" | "always" | "coda" | "fine"
-    or lower.starts_with("d.c.")
-    or lower.starts_with("d.s.")
-}
-
-// A quotation within words ends them at its first quote, and the quoted word mustn't become a bar.
-fn expect_no_quotation(name: Str, before: Str, place: Place) {
-  if before.ends_with("\"") {
-    advice = `write \" for a quote within words, or put a space before the bar`
-    fail mistake(place, "{name} touches the quote before it: {advice}")
-  }
-}
-
-// Checks the first name after a :| on its line. `rest` is the line from that name on.
-fn expect_no_count(name: Str, before: Str, rest: Str, place: Place) {
-  problem = "looks like a count: write one as in :|x3"
-  if is_like_count(rest) {
-    fail mistake(place, "{name} {problem}, or put the bar on a new line")
-  }
-
-  if before.ends_with(":|") and scan.new(name).peek() is some(c) and unicode.is_digit(c) {
-    fail mistake(place, "{name} {problem}, or put a space before the bar")
-  }
-}
-
-// Says whether the text begins with a count in another spelling, such as X3, x3., x 3 or 3x.
-fn is_like_count(text: Str) -> Bool {
-  var ahead = scan.new(text)
-  has_number_first = not ahead.eat_chars_while(c => c.is_digit()).is_empty()
-  skip_spaces(edit ahead)
-  if not (ahead.eat("x") or ahead.eat("X")) { return false }
-  if has_number_first {
-    (before_comment, _) = ahead.eat_chars_while(is_in_name).cut('#')
-    return before_comment is "" | "."
-  }
-
-  skip_spaces(edit ahead)
-  ahead.peek() is some(c) and unicode.is_digit(c)
 }
 
 fn read_words(edit input: Scanner, place: Place) -> Text {
@@ -237,30 +183,6 @@ fn to_verse(written: Str, place: Place) -> Verse {
   if is_last(word) { :last } else { :number(to_count(word, place)) }
 }
 
-// Printed music has a dot after each pass, as in 2.3. or 2. - 4., which mustn't become a bar. After
-// a space, a name such as 8.a or 1.2 is still a bar.
-fn is_like_more_numbers(after_dot: Str, is_one: fn(Str) -> Bool) -> Bool {
-  var ahead = scan.new(after_dot)
-  is_spaced = ahead.peek() is some(first) and first.is_space()
-  _ = ahead.eat_chars_while(c => c.is_space() or c == '-')
-  range = ahead.eat_chars_while(c => is_in_name(c) and c != '.')
-  if range.is_empty() or not ahead.eat(".") { return false }
-  if not range.split('-').all(word => word.is_empty() or is_one(word)) { return false }
-
-  rest_of_name = ahead.eat_chars_while(is_in_name)
-  not is_spaced or rest_of_name.is_empty() or rest_of_name.ends_with(".")
-}
-
-// A bar's name may begin with a dash, but the rest of a range, as in 2.-4, mustn't become one.
-fn expect_range_to_end(after_dot: Str, example: Str, place: Place) {
-  var ahead = scan.new(after_dot)
-  skip_spaces(edit ahead)
-  if ahead.eat("-") {
-    advice = "write it as in {example} or put a | before the bar"
-    fail mistake(place, "a range's dot comes last: {advice}")
-  }
-}
-
 // Capitals, dots and commas make no difference in a direction.
 fn read_direction(edit input: Scanner, place: Place) -> Symbol {
   written = input.eat_until(')')
@@ -307,8 +229,6 @@ fn to_count(digits: Str, place: Place) -> Count {
   number = digits.parse_digits(10) else fail mistake(place, "{digits} is too large")
   Count.of(number) else fail mistake(place, "verses and passes are counted from 1")
 }
-
-fn skip_spaces(edit input: Scanner) { _ = input.eat_chars_while(c => c.is_space()) }
 
 fn is_in_name(c: Char) -> Bool {
   unicode.is_letter(c)
