@@ -61,28 +61,35 @@ fn is_like_count(text: Str) -> Bool {
   is_at_digit(ahead)
 }
 
-// Printed music has a dot after each pass, as in 2.3. or 2. - 4., which mustn't become a bar. After
-// a space, a name such as 8.a or 1.2 is still a bar.
-fn is_like_more_numbers(after_dot: Str, is_one: fn(Str) -> Bool) -> Bool {
+// Printed music has a dot after each pass, as in 2.3. or 2. - 4., but here the first dot ends the
+// list. What was meant as more of it mustn't become a bar.
+fn expect_list_to_end(heading: Heading, after_dot: Str, place: Place) {
   var ahead = scan.new(after_dot)
-  is_spaced = ahead.peek() is some(first) and first.is_space()
-  _ = ahead.eat_chars_while(c => c.is_space() or c == '-')
-  range = ahead.eat_chars_while(c => is_in_name(c) and c != '.')
-  if range.is_empty() or not ahead.eat(".") { return false }
-  if not range.split('-').all(word => word.is_empty() or is_one(word)) { return false }
+  is_spaced = not ahead.eat_chars_while(c => c.is_space()).is_empty()
+  has_dash = not ahead.eat_chars_while(c => c == '-' or c.is_space()).is_empty()
+  word = ahead.eat_chars_while(c => is_in_name(c) and c != '.')
+  has_second_dot = heading.is_like_list(word) and ahead.eat(".")
 
+  // After a space, a name such as 8.a or 1.2 is still a bar.
   rest_of_name = ahead.eat_chars_while(is_in_name)
-  not is_spaced or rest_of_name.is_empty() or rest_of_name.ends_with(".")
-}
+  is_bar = is_spaced and not rest_of_name.is_empty() and not rest_of_name.ends_with(".")
 
-// A bar's name may begin with a dash, but the rest of a range, as in 2.-4, mustn't become one.
-fn expect_range_to_end(after_dot: Str, example: Str, place: Place) {
-  var ahead = scan.new(after_dot)
-  skip_spaces(edit ahead)
-  if ahead.eat("-") {
-    advice = "write it as in {example} or put a | before the bar"
+  // The order decides the message: 2.-4. has both slips, and is refused for its second dot.
+  if has_second_dot and not is_bar {
+    examples = "{heading.bracket}1, 2. or {heading.bracket}1-3."
+    fail mistake(place, "{heading.owner}'s {heading.name} take just one dot, as in {examples}")
+  }
+
+  if has_dash {
+    advice = "write it as in {heading.bracket}{heading.sample_range}. or put a | before the bar"
     fail mistake(place, "a range's dot comes last: {advice}")
   }
+}
+
+fn Heading.is_like_list(self, word: Str) -> Bool {
+  not word.is_empty() and word.split('-').all(part => {
+    part.is_empty() or is_number(part) or (self is :verses and is_last(part))
+  })
 }
 
 // A direction that lost its parentheses mustn't quietly become a bar.

@@ -83,9 +83,15 @@ fn read_symbol(edit input: Scanner, place: Place) -> Symbol? {
   if input.eat(":|") { return :repeat_end }
   if input.eat("|") { return none }
   if input.eat("\"") { return :words(read_words(edit input, place)) }
-  if input.eat("[") { return :ending_start(read_passes(edit input, place)) }
+  if input.eat("[") {
+    return :ending_start(to_passes(read_heading(edit input, :passes, place), place))
+  }
+
   if input.eat("]") { return :ending_end }
-  if input.eat("\{") { return :passage_start(read_verses(edit input, place)) }
+  if input.eat("\{") {
+    return :passage_start(to_verse_ranges(read_heading(edit input, :verses, place), place))
+  }
+
   if input.eat("}") { return :passage_end }
   if input.eat("(") { return read_direction(edit input, place) }
 
@@ -123,21 +129,32 @@ fn read_words(edit input: Scanner, place: Place) -> Text {
   words
 }
 
+// The list that an ending or a passage begins with. The columns are for messages.
+table Heading | owner: Str  | bracket: Str | sample_list: Str | sample_range: Str {
+  passes      | "an ending" | "["          | "1, 3-5"         | "2-4"
+  verses      | "a passage" | `{`          | "1, 3-last"      | "2-last"
+}
+
 const in_passes = ascii_set("0123456789,- \t")
+const in_verses = ascii_set("0123456789,- \tlastLAST")
 
-// The dot tells the passes from the first bar, whose name may be a number.
-fn read_passes(edit input: Scanner, place: Place) -> List<PassRange> {
-  written = input.eat_while(in_passes)
+// Returns the list as it's written. Its dot tells it from the first bar, whose name may be a
+// number.
+fn read_heading(edit input: Scanner, heading: Heading, place: Place) -> Str {
+  list = input.eat_while(if heading is :passes { in_passes } else { in_verses })
   if not input.eat(".") {
-    fail mistake(place, "an ending begins with its passes and a dot, as in [1. or [1, 3-5.")
+    examples = "{heading.bracket}1. or {heading.bracket}{heading.sample_list}."
+    fail mistake(
+      place,
+      "{heading.owner} begins with its {heading.name} and a dot, as in {examples}",
+    )
   }
 
-  if is_like_more_numbers(input.rest, is_number) {
-    fail mistake(place, "an ending's passes take just one dot, as in [1, 2. or [1-3.")
-  }
+  expect_list_to_end(heading, input.rest, place)
+  list
+}
 
-  expect_range_to_end(input.rest, "[2-4.", place)
-
+fn to_passes(written: Str, place: Place) -> List<PassRange> {
   written.split(',').map(part => {
     (from, to) = part.cut('-')
     first = to_count(from.trim(), place)
@@ -150,23 +167,7 @@ fn read_passes(edit input: Scanner, place: Place) -> List<PassRange> {
   })
 }
 
-const in_verses = ascii_set("0123456789,- \tlastLAST")
 const blanks = ascii_set(" \t")
-
-fn read_verses(edit input: Scanner, place: Place) -> List<VerseRange> {
-  written = input.eat_while(in_verses)
-  if not input.eat(".") {
-    fail mistake(place, `a passage begins with its verses and a dot, as in {1. or {1, 3-last.`)
-  }
-
-  if is_like_more_numbers(input.rest, word => is_number(word) or is_last(word)) {
-    fail mistake(place, `a passage's verses take just one dot, as in {1, 2. or {1-3.`)
-  }
-
-  expect_range_to_end(input.rest, `{2-last.`, place)
-
-  to_verse_ranges(written, place)
-}
 
 // Reads a list such as 1, 3-last.
 pub fn to_verse_ranges(written: Str, place: Place) -> List<VerseRange> {
