@@ -2,7 +2,7 @@
 part proofs/parser
 
 import ./song {
-  Bar, Count, Ending, Exit, Item, Jump, Mistake, PassRange, Passage, Place, Repeat, Song, mistake,
+  Bar, Count, Ending, Exit, Item, Jump, Mistake, NumberRange, Passage, Place, Repeat, Song, mistake,
 }
 import ./tokens { JumpWords, Token, Verse, VerseRange }
 import ./verse_set { VerseSet }
@@ -20,7 +20,7 @@ type Draft {
   end: Size? = none,
   times: Count? = none,
   is_always: Bool = false,
-  ending_passes: List<PassRange> = [],  // In rising order, and none overlap.
+  ending_passes: List<NumberRange> = [],  // In rising order, and none overlap.
   open_ending: OpenEnding? = none,
 }
 
@@ -186,7 +186,7 @@ fn Parser.just_closed(self) -> Size {
   repeat
 }
 
-fn Parser.open_ending(edit self, passes: [PassRange], place: Place) {
+fn Parser.open_ending(edit self, passes: [NumberRange], place: Place) {
   repeat = @open_repeats.last()
     else fail mistake(place, "an ending has to be inside its repeat, before the :|")
 
@@ -221,14 +221,14 @@ fn Parser.open_passage(edit self, ranges: [VerseRange], place: Place) {
   @items.push(:passage_start(@passages.size))
 }
 
-fn to_numbers(range: VerseRange, verses: Count, place: Place) -> PassRange {
+fn to_numbers(range: VerseRange, verses: Count, place: Place) -> NumberRange {
   first = to_number(range.from, verses, place)
   last = to_number(range.to else range.from, verses, place)
   if last < first {
     fail mistake(place, "the verses {first}-{last} run backward")
   }
 
-  PassRange { first, last }
+  NumberRange { first, last }
 }
 
 fn to_number(verse: Verse, verses: Count, place: Place) -> Count {
@@ -352,7 +352,7 @@ fn Draft.expect_no_open_ending(self) {
 }
 
 // No pass can have two endings, so that there's no doubt which is the last.
-fn Draft.add_passes(edit self, range: PassRange, place: Place) {
+fn Draft.add_passes(edit self, range: NumberRange, place: Place) {
   at = @ending_passes.partition_point(earlier => earlier.last < range.first)
   if @ending_passes.get(at) is some(next) and next.first <= range.last {
     fail mistake(place, "pass {max(next.first, range.first)} already has an ending")

@@ -1,12 +1,12 @@
 import ./parser
-import ./song { Mistake, PassRange, Place }
+import ./song { Mistake, NumberRange, Place }
 import ./verse_set { VerseSet }
 
 // Returns the names of the bars that each verse sings, or each chosen one.
 fn orders(source: Str, max_steps: Count = 1000, chosen: [Count] = []) -> List<Text> {
   var song = parser.parse(source)
   if not chosen.is_empty() {
-    song = song.shortened(VerseSet(chosen.map(verse => PassRange { first: verse, last: verse })))
+    song = song.shortened(VerseSet(chosen.map(verse => NumberRange { first: verse, last: verse })))
   }
 
   route = unfold(song, max_steps)

@@ -28,11 +28,11 @@ pub fn Bar.words_in(self, nth: Int) -> Str {
 // `is_always` taken is repeated even after a jump.
 pub data Repeat { start: Size, end: Size, passes: Count, is_always: Bool }
 
-pub data PassRange { first: Count, last: Count }
+pub data NumberRange { first: Count, last: Count }
 
 // The `size` items after this one are only sung on these passes. Here and below, a `repeat` is an
 // index into the song's repeats.
-pub data Ending { repeat: Size, passes: List<PassRange>, size: Size }
+pub data Ending { repeat: Size, passes: List<NumberRange>, size: Size }
 
 pub fn Ending.is_for(self, pass: Count) -> Bool {
   @passes.any(range => range.first <= pass <= range.last)
@@ -113,7 +113,7 @@ pub fn Song.new(
   proved require every passage in passages { passage.end < coda_at }
   claim result.is_whole()
 
-  chosen = VerseSet([PassRange { first: 1, last: verses }])
+  chosen = VerseSet([NumberRange { first: 1, last: verses }])
   Song { verses, chosen, last_sung: verses, items, repeats, jumps, passages, coda_at }
 }
 

@@ -3,7 +3,7 @@ part slips
 
 import scan { Scanner }
 import unicode
-import ./song { Count, Exit, PassRange, Place, mistake }
+import ./song { Count, Exit, NumberRange, Place, mistake }
 
 pub type Symbol =
   | name(Text)                       // A1
@@ -12,7 +12,7 @@ pub type Symbol =
   | repeat_start                     // |:
   | repeat_end                       // :|
   | times(Count)                     // x3
-  | ending_start(List<PassRange>)    // [1, 3-5.
+  | ending_start(List<NumberRange>)  // [1, 3-5.
   | ending_end                       // ]
   | passage_start(List<VerseRange>)  // {1, 3-last.
   | passage_end                      // }
@@ -154,7 +154,7 @@ fn read_heading(edit input: Scanner, heading: Heading, place: Place) -> Str {
   list
 }
 
-fn to_passes(written: Str, place: Place) -> List<PassRange> {
+fn to_passes(written: Str, place: Place) -> List<NumberRange> {
   written.split(',').map(part => {
     (from, to) = part.cut('-')
     first = to_count(from.trim(), place)
@@ -163,7 +163,7 @@ fn to_passes(written: Str, place: Place) -> List<PassRange> {
       fail mistake(place, "the passes {first}-{last} run backward")
     }
 
-    PassRange { first, last }
+    NumberRange { first, last }
   })
 }
 

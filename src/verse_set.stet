@@ -1,6 +1,6 @@
 // The verses that a passage is for, or that are chosen to be sung. They're kept as ranges, since a
 // song may have any number.
-import ./song { Count, PassRange }
+import ./song { Count, NumberRange }
 
 // The set has the verses from `first` to `last`, and `earlier` verses before them.
 data Run { first: Count, last: Count, earlier: Int }
@@ -31,7 +31,7 @@ pub spec fn VerseSet.named_up_to(self, verse: Int) -> Int {
 }
 
 // The ranges may overlap, and come in any order.
-pub fn VerseSet.new(ranges: [PassRange]) -> VerseSet {
+pub fn VerseSet.new(ranges: [NumberRange]) -> VerseSet {
   claim every verse: Int {
     result.names(verse) == any range in ranges { range.first <= verse <= range.last }
   }
@@ -55,7 +55,7 @@ pub fn VerseSet.new(ranges: [PassRange]) -> VerseSet {
 }
 
 // Adds the part of the range that's above all the verses so far.
-fn VerseSet.extend_to(edit self, range: PassRange) {
+fn VerseSet.extend_to(edit self, range: NumberRange) {
   require range.first <= range.last
   claim @highest() == max((old self).highest() else 0, range.last)
   claim every verse: Int {

@@ -1,7 +1,7 @@
 test "a set has each verse of its ranges, once" (spans: List<(u8, u8)>) {
   ranges = spans.map(((from, extra)) => {
     first = Int(from) % 20 + 1
-    PassRange { first, last: first + Int(extra) % 5 }
+    NumberRange { first, last: first + Int(extra) % 5 }
   })
 
   set = VerseSet(ranges)
@@ -24,7 +24,7 @@ test "a set has each verse of its ranges, once" (spans: List<(u8, u8)>) {
 
 test "a set can have as many verses as a song can" {
   last = Int.max_value()
-  set = VerseSet([PassRange { first: last, last }, PassRange { first: 1, last }])
+  set = VerseSet([NumberRange { first: last, last }, NumberRange { first: 1, last }])
   expect set.has(last) and set.count() == last
   expect set.next_after(last - 1) == last and set.next_after(last) is none
 }
