@@ -1,10 +1,11 @@
 // Turns a song's source into a Song, or fails with its first Mistake.
 part proofs/parser
 
+import ./numbers { VerseRange }
 import ./song {
   Bar, Count, Ending, Exit, Item, Jump, Mistake, NumberRange, Passage, Place, Repeat, Song, mistake,
 }
-import ./tokens { JumpWords, Token, Verse, VerseRange }
+import ./tokens { JumpWords, Token }
 import ./verse_set { VerseSet }
 
 // An ending whose ] is still to come.
@@ -83,12 +84,8 @@ pub data BadChoice { message: Text }
 pub fn parse_choice(list: Str, verses: Count) -> VerseSet {
   claim terminates
 
-  place = Place { line: 1, column: 1 }  // The list isn't in the song, so no place is reported.
-  {
-    ranges = tokens.to_verse_ranges(list, place)
-    VerseSet(ranges.map(range => to_numbers(range, verses, place)))
-  } catch found {
-    fail BadChoice { message: found.message }
+  numbers.to_verse_set(numbers.read_verses(list), verses) catch bad {
+    fail BadChoice { message: bad.message }
   }
 }
 
@@ -215,29 +212,10 @@ fn Parser.open_passage(edit self, ranges: [VerseRange], place: Place) {
     fail mistake(place, "the coda is only sung in the last verse, so it can't have a passage")
   }
 
-  verses = VerseSet(ranges.map(range => to_numbers(range, @verses else 1, place)))
+  verses = numbers.to_verse_set(ranges, @verses else 1) catch bad { fail bad.at(place) }
   lists_last = ranges.has(VerseRange { from: :last, to: none })
   @unclosed = OpenPassage { place, start: @items.size, verses, lists_last }
   @items.push(:passage_start(@passages.size))
-}
-
-fn to_numbers(range: VerseRange, verses: Count, place: Place) -> NumberRange {
-  first = to_number(range.from, verses, place)
-  last = to_number(range.to else range.from, verses, place)
-  if last < first {
-    fail mistake(place, "the verses {first}-{last} run backward")
-  }
-
-  NumberRange { first, last }
-}
-
-fn to_number(verse: Verse, verses: Count, place: Place) -> Count {
-  :number(number) = verse else return verses
-  if number > verses {
-    fail mistake(place, "there is no verse {number}: the song has {verses}")
-  }
-
-  number
 }
 
 fn Parser.close_passage(edit self, place: Place) {

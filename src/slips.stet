@@ -88,7 +88,7 @@ fn expect_list_to_end(heading: Heading, after_dot: Str, place: Place) {
 
 fn Heading.is_like_list(self, word: Str) -> Bool {
   not word.is_empty() and word.split('-').all(part => {
-    part.is_empty() or is_number(part) or (self is :verses and is_last(part))
+    part.is_empty() or is_number(part) or (self is :verses and numbers.is_last(part))
   })
 }
 

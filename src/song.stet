@@ -28,6 +28,7 @@ pub fn Bar.words_in(self, nth: Int) -> Str {
 // `is_always` taken is repeated even after a jump.
 pub data Repeat { start: Size, end: Size, passes: Count, is_always: Bool }
 
+// A range of passes or of verses, with both its ends.
 pub data NumberRange { first: Count, last: Count }
 
 // The `size` items after this one are only sung on these passes. Here and below, a `repeat` is an

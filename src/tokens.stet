@@ -3,6 +3,7 @@ part slips
 
 import scan { Scanner }
 import unicode
+import ./numbers { BadNumber, VerseRange, is_number, to_count }
 import ./song { Count, Exit, NumberRange, Place, mistake }
 
 pub type Symbol =
@@ -24,12 +25,6 @@ pub type Symbol =
 
 // A jump with no `segno` goes to the beginning.
 pub data JumpWords { segno: Count?, until: Exit?, with_repeats: Bool }
-
-pub type Verse = number(Count) | last
-
-// A verse that's listed by itself has no `to`. Only the parser knows which verse is the last, so
-// this may still run backward.
-pub data VerseRange { from: Verse, to: Verse? }
 
 // `end` is the place just past the token.
 pub data Token { symbol: Symbol, place: Place, end: Place }
@@ -55,7 +50,7 @@ pub fn each_token<E>(source: Str, handle: fn(Token, Token?) fails E) {
       decreases input.rest.size
 
       start = input.offset()
-      found = read_symbol(edit input, place)
+      found = read_symbol(edit input, place) catch BadNumber(bad) { fail bad.at(place) }
       end = Place { ..place, column: place.column + input.text_since(start).char_count() }
       if take found is some(symbol) {
         token = Token { symbol, place, end }
@@ -84,12 +79,12 @@ fn read_symbol(edit input: Scanner, place: Place) -> Symbol? {
   if input.eat("|") { return none }
   if input.eat("\"") { return :words(read_words(edit input, place)) }
   if input.eat("[") {
-    return :ending_start(to_passes(read_heading(edit input, :passes, place), place))
+    return :ending_start(numbers.read_passes(read_heading(edit input, :passes, place)))
   }
 
   if input.eat("]") { return :ending_end }
   if input.eat("\{") {
-    return :passage_start(to_verse_ranges(read_heading(edit input, :verses, place), place))
+    return :passage_start(numbers.read_verses(read_heading(edit input, :verses, place)))
   }
 
   if input.eat("}") { return :passage_end }
@@ -106,7 +101,7 @@ fn read_word(edit input: Scanner, place: Place) -> Symbol {
   }
 
   if name.strip_prefix("x") is some(digits) and is_number(digits) {
-    return :times(to_count(digits, place))
+    return :times(to_count(digits))
   }
 
   expect_no_bare_direction(name, place)
@@ -154,57 +149,26 @@ fn read_heading(edit input: Scanner, heading: Heading, place: Place) -> Str {
   list
 }
 
-fn to_passes(written: Str, place: Place) -> List<NumberRange> {
-  written.split(',').map(part => {
-    (from, to) = part.cut('-')
-    first = to_count(from.trim(), place)
-    last = if to is some(digits) { to_count(digits.trim(), place) } else { first }
-    if last < first {
-      fail mistake(place, "the passes {first}-{last} run backward")
-    }
-
-    NumberRange { first, last }
-  })
-}
-
-const blanks = ascii_set(" \t")
-
-// Reads a list such as 1, 3-last.
-pub fn to_verse_ranges(written: Str, place: Place) -> List<VerseRange> {
-  written.split(',').map(part => {
-    (from, to) = part.cut('-')
-    VerseRange { from: to_verse(from, place), to: to.map(end => to_verse(end, place)) }
-  })
-}
-
-fn is_last(word: Str) -> Bool { word.equals_no_case_ascii("last") }
-
-fn to_verse(written: Str, place: Place) -> Verse {
-  word = written.trim_chars(blanks)
-  if is_last(word) { :last } else { :number(to_count(word, place)) }
-}
-
 // Capitals, dots and commas make no difference in a direction.
 fn read_direction(edit input: Scanner, place: Place) -> Symbol {
   written = input.eat_until(')')
   if not input.eat(")") { fail mistake(place, "this ( has no ) on its line") }
 
   plain = written.lower_ascii().replace(".", " ").replace(",", " ")
-  to_direction(unicode.words(plain), place)
-    else fail mistake(place, "unknown direction ({written})")
+  to_direction(unicode.words(plain)) else fail mistake(place, "unknown direction ({written})")
 }
 
-fn to_direction(words: [Str], place: Place) -> Symbol? {
+fn to_direction(words: [Str]) -> Symbol? {
   match words {
-    ["verses", digits] => :verses(to_count(digits, place))
+    ["verses", digits] => :verses(to_count(digits))
     ["always"] => :always
     ["coda"] => :coda
     ["to", "coda"] => :exit(:coda)
     ["fine"] => :exit(:fine)
     ["segno"] => :segno(1)
-    ["segno", digits] => :segno(to_count(digits, place))
+    ["segno", digits] => :segno(to_count(digits))
     ["d", "c", ..] => to_jump(none, words[2..])
-    ["d", "s", digits, ..] if is_number(digits) => to_jump(to_count(digits, place), words[3..])
+    ["d", "s", digits, ..] if is_number(digits) => to_jump(to_count(digits), words[3..])
     ["d", "s", ..] => to_jump(1, words[2..])
     else => none
   }
@@ -218,17 +182,6 @@ fn to_jump(segno: Count?, words: [Str]) -> Symbol? {
     ["with", "repeats"] => :jump(JumpWords { segno, until, with_repeats: true })
     else => none
   }
-}
-
-fn is_number(text: Str) -> Bool { not text.is_empty() and text.bytes.all(b => b.is_digit()) }
-
-fn to_count(digits: Str, place: Place) -> Count {
-  if not is_number(digits) {
-    fail mistake(place, "expected a number, but found '{digits}'")
-  }
-
-  number = digits.parse_digits(10) else fail mistake(place, "{digits} is too large")
-  Count.of(number) else fail mistake(place, "verses and passes are counted from 1")
 }
 
 fn is_in_name(c: Char) -> Bool {
