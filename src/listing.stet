@@ -3,7 +3,7 @@ part proofs/listing
 
 import io
 import unicode
-import ./route { Leg, Route, Step }
+import ./route { Leg, Route, Step, Unfolded }
 import ./rules
 import ./song { Bar, Count, Jump, Song, is_in_passage, passage_at }
 
@@ -141,26 +141,27 @@ fn Layout.print_leg(self, song: Song, leg: Leg, verse: Count) {
   for step in leg.steps { @print_step(song, step, verse) }
 }
 
-fn Layout.print_verse(self, song: Song, route: Route, verse: Count) {
-  claim io.printed() == verse_text(self, song, route, verse)
+fn Layout.print_verse(self, unfolded: Unfolded, verse: Count) {
+  claim io.printed() == verse_text(self, unfolded.song, unfolded.route, verse)
 
-  for leg in route.legs_in(verse) {
+  for leg in unfolded.route.legs_in(verse) {
     if @has_cues and leg.after is some(jump) { Stdout.write(@line(verse, describe_jump(jump))) }
-    @print_leg(song, leg, verse)
+    @print_leg(unfolded.song, leg, verse)
   }
 }
 
 // The output is buffered, so it takes a flush to learn whether any was lost.
-pub fn print(song: Song, route: Route, has_cues: Bool) {
-  claim io.printed() == text(song, route, has_cues)
+pub fn print(unfolded: Unfolded, has_cues: Bool) {
+  claim io.printed() == text(unfolded.song, unfolded.route, has_cues)
 
+  Unfolded { song, route } = unfolded
   layout = Layout(song, has_cues)
   var done = 0
   while song.chosen.next_after(done) is some(verse) {
     invariant io.printed() == verses_text(layout, song, route, done)
 
     proof cut_verses_have_no_text(layout, song, route, done, verse - 1)
-    layout.print_verse(song, route, verse)
+    layout.print_verse(unfolded, verse)
     done = verse
   }
 

@@ -4,8 +4,8 @@ import io
 import system
 import ./listing
 import ./parser { BadChoice }
-import ./route { Route, Shortened, TooLong }
-import ./song { Count, Mistake, Place, Song, mistake }
+import ./route { Performance, TooLong, Unfolded }
+import ./song { Count, Mistake, Place, mistake }
 import ./tokens
 import ./unsung
 
@@ -45,27 +45,27 @@ fn print_at(file: cli.File?, place: Place, message: Str) {
 }
 
 // Returns the exit code.
-fn report_unsung(file: cli.File?, parsed: Song, sung: Route, shortened: Shortened?) -> u8 {
+fn report_unsung(file: cli.File?, performance: Performance) -> u8 {
   // Each unsung bar is reported once, in written order, at its own place.
-  claim print_at.calls.size == unsung.find(parsed, sung, shortened).size
+  claim print_at.calls.size == unsung.find(performance).size
   claim before print_at(_, place, _) {
-    unsung.find(parsed, sung, shortened).get(print_at.calls.size) is some(at)
-      and parsed.items.get(at) is some(:bar(bar))
+    unsung.find(performance).get(print_at.calls.size) is some(at)
+      and performance.whole.song.items.get(at) is some(:bar(bar))
       and place == bar.place
   }
 
   // No report says that singers don't go to the coda when they do in the song that's printed.
-  claim if (shortened?.route else sung).coda is not none {
+  claim if performance.printed().route.coda is not none {
     every unsung.reason returned given { given is not :coda_not_entered | :coda_too_early }
   }
 
   claim result == if print_at.calls.size == 0 { 0 } else { 1 }
 
-  missed = unsung.find(parsed, sung, shortened)
-  reach = unsung.Reach(parsed, sung)
+  missed = unsung.find(performance)
+  reach = unsung.Reach(performance.whole)
   for at in missed {
-    bar = parsed.bar_at(at)
-    reason = unsung.reason(parsed, sung, shortened, reach, at)
+    bar = performance.whole.song.bar_at(at)
+    reason = unsung.reason(performance, reach, at)
     print_at(file, bar.place, "bar {bar.name} is never sung: {reason.explanation}")
   }
 
@@ -99,13 +99,14 @@ fn perform(options: Options, file: cli.File?, source: Str) -> u8 {
   }
 
   // Unless that output is lost, the bars off those routes are reported, and decide the exit code.
-  claim before report_unsung(_, parsed, sung, shortened) {
-    parsed == parser.parse(source)
-      and sung == route.unfold(parsed, options.max_steps)
+  claim before report_unsung(_, performance) {
+    parsed = parser.parse(source)
+    performance.whole.song == parsed
+      and performance.whole.route == route.unfold(parsed, options.max_steps)
       and match options.verses {
-        some(list) => shortened
+        some(list) => performance.shortened
           == route.shorten(parsed, parser.parse_choice(list, parsed.verses), options.max_steps)
-        none => shortened is none
+        none => performance.shortened is none
       }
   }
 
@@ -119,19 +120,17 @@ fn perform(options: Options, file: cli.File?, source: Str) -> u8 {
   chosen = options.verses.map(list => parser.parse_choice(list, parsed.verses))
 
   // Cutting verses hides no fault of the whole song, so its route is always worked out.
-  sung = route.unfold(parsed, options.max_steps)
-  shortened = chosen.map(verses => route.shorten(parsed, verses, options.max_steps))
-  match shortened {
-    some(short) => listing.print(short.song, short.route, options.cues)
-    none => listing.print(parsed, sung, options.cues)
-  }
+  whole = Unfolded(parsed, options.max_steps)
+  shortened = chosen.map(verses => route.shorten(whole.song, verses, options.max_steps))
+  performance = Performance { whole, shortened }
+  listing.print(performance.printed(), options.cues)
 
   if Stdout.flush() is :failed(reason) {
     e = io.Error { path: "standard output", reason }
     return io.report(exit_output_lost, "unfold: the output is incomplete: {e}")
   }
 
-  report_unsung(file, parsed, sung, shortened)
+  report_unsung(file, performance)
 }
 
 fn run(options: Options, file: cli.File?) -> u8 {

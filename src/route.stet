@@ -353,17 +353,34 @@ pub fn unfold(song: Song, max_steps: Count) -> Route {
   Route { verses, coda }
 }
 
-// A song that's cut down to the chosen verses, and its route.
-pub data Shortened { song: Song, route: Route }
+// A song with its route.
+pub type Unfolded { pub readonly song: Song, pub readonly route: Route }
 
-pub fn shorten(whole: Song, take chosen: VerseSet, max_steps: Count) -> Shortened {
+pub fn Unfolded.new(take song: Song, max_steps: Count) -> Unfolded {
+  claim if succeeds {
+    result.song == song and result.route == unfold(song, max_steps)
+  }
+
+  claim if unfold(song, max_steps) returns _ { succeeds }
+
+  route = unfold(song, max_steps)
+  Unfolded { song, route }
+}
+
+// Cuts a song down to the chosen verses, and unfolds that.
+pub fn shorten(whole: Song, take chosen: VerseSet, max_steps: Count) -> Unfolded {
   claim if succeeds {
     result.song.is_cut_from(whole, chosen) and result.route == unfold(result.song, max_steps)
   }
 
   claim if unfold(whole.shortened(chosen), max_steps) returns _ { succeeds }
 
-  short = whole.shortened(chosen)
-  route = unfold(short, max_steps)
-  Shortened { song: short, route }
+  Unfolded(whole.shortened(chosen), max_steps)
+}
+
+// The whole song, and the shortened one if verses were chosen.
+pub data Performance { whole: Unfolded, shortened: Unfolded? }
+
+pub fn Performance.printed(self) -> read Unfolded {
+  if @shortened is some(short) { short } else { @whole }
 }

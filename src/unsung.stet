@@ -1,6 +1,6 @@
 // Finds the bars that nobody ever sings. They're the bars that are on no verse's route.
 import ./harms
-import ./route { Leg, Route, Shortened }
+import ./route { Leg, Performance, Route, Unfolded }
 import ./rules
 import ./song { Count, Song, is_in_passage, passage_at }
 
@@ -21,24 +21,25 @@ spec fn sings(route: Route, at: Size) -> Bool {
     or (route.coda is some(coda) and coda.steps.has(:bar(at)))
 }
 
-// Returns the positions of those bars, in written order. `route` is the whole song's, so a bar
-// isn't unsung for being cut. A verse that stands in for the last may sing bars that aren't on it.
-pub fn find(song: Song, route: Route, shortened: Shortened?) -> List<Size> {
-  claim terminates
-  claim every at: Size {
-    result.has(at)
-      == (song.items.get(at) is some(:bar(_))
-        and not sings(route, at)
-        and if shortened is some(short) { not sings(short.route, at) })
-  }
+// A bar isn't unsung for being cut, and a verse that stands in for the last may sing bars that the
+// whole song doesn't.
+spec fn is_unsung_bar(performance: Performance, at: Size) -> Bool {
+  performance.whole.song.items.get(at) is some(:bar(_))
+    and not sings(performance.whole.route, at)
+    and if performance.shortened is some(short) { not sings(short.route, at) }
+}
 
+// Returns the positions of those bars, in written order.
+pub fn find(performance: Performance) -> List<Size> {
+  claim terminates
+  claim every at: Size { result.has(at) == is_unsung_bar(performance, at) }
   claim every i in 1..result.size { result[i - 1] < result[i] }
 
-  var sung = sung_bars(route)
-  if shortened is some(short) { sung.add_all(sung_bars(short.route)) }
+  var sung = sung_bars(performance.whole.route)
+  if performance.shortened is some(short) { sung.add_all(sung_bars(short.route)) }
 
   var unsung = List<Size>()
-  for at, item in song.items {
+  for at, item in performance.whole.song.items {
     if item is :bar(_) and not sung.has(at) { unsung.push(at) }
   }
 
@@ -83,16 +84,18 @@ fn add_bars(leg: Leg, edit sung: Set<Size>) {
 // many bars to explain. No verse gets to position `end`, unless that's by way of an exit.
 pub type Reach { end: Size, has_exit_to_coda: Bool }
 
-pub fn Reach.new(song: Song, route: Route) -> Reach {
-  claim result.is_of(song, route)
+pub fn Reach.new(whole: Unfolded) -> Reach {
+  claim result.is_of(whole)
 
+  Unfolded { song, route } = whole
   Reach {
     end: route.verses.map(legs => end_of(song, legs)).max() else 0,
     has_exit_to_coda: route.verses.any(legs => legs.last()?.after?.until is some(:coda)),
   }
 }
 
-spec fn Reach.is_of(self, song: Song, route: Route) -> Bool {
+spec fn Reach.is_of(self, whole: Unfolded) -> Bool {
+  Unfolded { song, route } = whole
   (every legs in route.verses { end_of(song, legs) <= @end })
     and (@end == 0 or any legs in route.verses { end_of(song, legs) == @end })
     and @has_exit_to_coda == any legs in route.verses { legs.last()?.after?.until == :coda }
@@ -113,16 +116,16 @@ spec fn leaves_for_coda(legs: [Leg]) -> Bool {
 
 // Says why the bar at this position, which `find` returned, is never sung. It's the whole song's
 // reason, unless the bar is in a coda that the shortened song enters.
-pub fn reason(song: Song, route: Route, shortened: Shortened?, reach: Reach, at: Size) -> Reason {
-  proved require reach.is_of(song, route)
+pub fn reason(performance: Performance, reach: Reach, at: Size) -> Reason {
+  proved require reach.is_of(performance.whole)
+  spec song = performance.whole.song
+  spec route = performance.whole.route
+  spec shortened = performance.shortened
   claim if song.is_whole()
       and rules.is_route(song, route)
-      and song.items.get(at) is some(:bar(_))
-      and not sings(route, at)
+      and is_unsung_bar(performance, at)
       and if shortened is some(short) {
-        short.song.has_music_of(song)
-          and rules.is_route(short.song, short.route)
-          and not sings(short.route, at)
+        short.song.has_music_of(song) and rules.is_route(short.song, short.route)
       } {
     is_in_unsung_coda = at >= song.coda_at and route.coda is none and shortened?.route.coda is none
     is_coda_asked_for = any legs in route.verses { leaves_for_coda(legs) }
@@ -149,11 +152,15 @@ pub fn reason(song: Song, route: Route, shortened: Shortened?, reach: Reach, at:
 
   claim (result is :in_a_passage) == any passage in song.passages { is_in_passage(passage, at) }
 
-  if passage_at(song.passages, at) is not none { return :in_a_passage }
-  if at < song.coda_at {
+  whole = performance.whole
+  if passage_at(whole.song.passages, at) is not none { return :in_a_passage }
+  if at < whole.song.coda_at {
     return if at >= reach.end { :after_the_end } else { :ending_not_taken }
   }
 
-  if route.coda is not none or shortened?.route.coda is not none { return :ending_not_taken }
+  if whole.route.coda is not none or performance.printed().route.coda is not none {
+    return :ending_not_taken
+  }
+
   if reach.has_exit_to_coda { :coda_too_early } else { :coda_not_entered }
 }

@@ -1,11 +1,10 @@
 import ./parser
 
 fn unsung_in(source: Str) -> List<Text> {
-  song = parser.parse(source)
-  taken = route.unfold(song, 1000)
-  reach = Reach(song, taken)
-  find(song, taken, none)
-    .map(at => "{song.bar_at(at).name} {reason(song, taken, none, reach, at).name}")
+  whole = Unfolded(parser.parse(source), 1000)
+  reach = Reach(whole)
+  performance = Performance { whole, shortened: none }
+  find(performance).map(at => "{whole.song.bar_at(at).name} {reason(performance, reach, at).name}")
 }
 
 test "a bar that's sung at any time isn't reported" {
