@@ -144,7 +144,7 @@ fn Layout.print_leg(self, song: Song, leg: Leg, verse: Count) {
 fn Layout.print_verse(self, unfolded: Unfolded, verse: Count) {
   claim io.printed() == verse_text(self, unfolded.song, unfolded.route, verse)
 
-  for leg in unfolded.route.legs_in(verse) {
+  for leg in unfolded.legs_in(verse) {
     if @has_cues and leg.after is some(jump) { Stdout.write(@line(verse, describe_jump(jump))) }
     @print_leg(unfolded.song, leg, verse)
   }

@@ -17,15 +17,13 @@ pub type Step =
 pub data Leg { after: Jump?, steps: List<Step> }
 
 // `verses` has the legs of each verse up to the last that's sung, and none for one that isn't
-// chosen. In a song with no passages, it has one list that they all share. Only the last verse
-// that's sung goes on to the coda.
+// chosen. If the verses share their legs, it has just one list. Only the last verse that's sung
+// goes on to the coda.
 pub data Route { verses: List<List<Leg>>, coda: Leg? }
 
-pub fn Route.legs_in(self, verse: Count) -> [Leg] {
-  claim result == rules.legs_of(self, verse)
-
-  @verses[if @verses.size == 1 { 0 } else { verse - 1 }]
-}
+// Only a passage can make one verse's legs differ from another's. Without any, they're worked out
+// and kept once, however many verses there are.
+fn verses_share_legs(song: Song) -> Bool { song.passages.is_empty() }
 
 // The song takes more steps than it was allowed.
 pub data TooLong {}
@@ -201,6 +199,8 @@ fn stop_before(song: Song, jumps: [Jump], index: Size) -> Size {
 
 fn endless_loop(song: Song, verse: Count, jump: Jump, exit: Exit) -> Mistake {
   reason = "singers come back to this jump without being able to leave at a {exit.mark}"
+
+  // With no passage, every verse has the loop, so naming one would send its writer astray.
   which = if song.passages.is_empty() { "" } else { " in verse {verse}" }
   mistake(jump.place, "endless loop: {reason}{which}")
 }
@@ -223,7 +223,7 @@ fn sing_verse(song: Song, verse: Count, edit budget: Budget) -> List<Leg> {
     if rules.is_verse_within(song, verse, whole, old budget.left) { succeeds }
   }
 
-  times = if song.passages.is_empty() { song.chosen.count_up_to(song.last_sung) } else { 1 }
+  times = if verses_share_legs(song) { song.chosen.count_up_to(song.last_sung) } else { 1 }
   jumps = jumps_in(song, verse)
   budget.spend(times)
   opening = Stretch { verse, from: 0, to: stop_before(song, jumps, 0), after: none, times }
@@ -328,12 +328,12 @@ pub fn unfold(song: Song, max_steps: Count) -> Route {
   claim if succeeds { harms.is_harmless(song, result) } by { harms.rules_do_no_harm(song, result) }
 
   var budget = Budget { left: max_steps }, verses = List<List<Leg>>()
-  distinct = if song.passages.is_empty() { 1 } else { song.last_sung }
+  distinct = if verses_share_legs(song) { 1 } else { song.last_sung }
   for done in 0..distinct {
     invariant verses.size == done and rules.are_first_verses(song, verses)
     invariant budget.left == max_steps - rules.steps_in_verses(song, verses)
 
-    if not song.passages.is_empty() and not song.chosen.has(done + 1) {
+    if not verses_share_legs(song) and not song.chosen.has(done + 1) {
       verses.push([])
       continue
     }
@@ -355,6 +355,7 @@ pub fn unfold(song: Song, max_steps: Count) -> Route {
 
 // A song with its route.
 pub type Unfolded { pub readonly song: Song, pub readonly route: Route }
+  claim @route.verses.size == rules.distinct_verses(@song)
 
 pub fn Unfolded.new(take song: Song, max_steps: Count) -> Unfolded {
   claim if succeeds {
@@ -365,6 +366,12 @@ pub fn Unfolded.new(take song: Song, max_steps: Count) -> Unfolded {
 
   route = unfold(song, max_steps)
   Unfolded { song, route }
+}
+
+pub fn Unfolded.legs_in(self, verse: Count) -> [Leg] {
+  claim result == rules.legs_of(@route, verse)
+
+  @route.verses[if verses_share_legs(@song) { 0 } else { verse - 1 }]
 }
 
 // Cuts a song down to the chosen verses, and unfolds that.

@@ -9,13 +9,13 @@ fn orders(source: Str, max_steps: Count = 1000, chosen: [Count] = []) -> List<Te
     song = song.shortened(VerseSet(chosen.map(verse => NumberRange { first: verse, last: verse })))
   }
 
-  route = unfold(song, max_steps)
+  unfolded = Unfolded(song, max_steps)
   List
     .filled_by(song.verses, index => index + 1)
     .filter(verse => song.chosen.has(verse))
     .map(verse => {
-      var steps = route.legs_in(verse).flat_map(leg => leg.steps)
-      if verse == song.last_sung and route.coda is some(coda) { steps.extend(coda.steps) }
+      var steps = unfolded.legs_in(verse).flat_map(leg => leg.steps)
+      if verse == song.last_sung and unfolded.route.coda is some(coda) { steps.extend(coda.steps) }
       steps.filter_map(step => if step is :bar(at) { song.bar_at(at).name } else { none }).join(" ")
     })
 }
