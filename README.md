@@ -178,7 +178,7 @@ means each chosen verse, and *the last verse* the highest of them.
 - A song that has been read is accepted exactly when it has a route within the limit on steps. With
   `--verses`, the shortened song needs one too.
 
-**Proved as a check on those rules,** in src/harms.stet. A *stretch* runs from the start of a verse, a
+**Proved as a check on those rules,** in src/harms.stet. A *leg* runs from the start of a verse, a
 jump's target or the start of the coda, up to the next jump, the exit that's taken or the end. An
 *earlier ending* is any but the one for its repeat's last pass.
 
@@ -187,14 +187,14 @@ jump's target or the start of the coda, up to the next jump, the exit that's tak
   for that exit. The coda is entered exactly when the last verse ends by leaving for it.
 - After a jump that doesn't say `with repeats`, and until the next jump, singers never go back for a
   repeat, and sing no bar of an earlier ending, unless the repeat says `(always)`. If no repeat says
-  so, no bar is sung twice in that stretch, or twice within a coda that follows it.
-- A stretch leaves out no bar, except those in earlier endings or in other verses' passages. If it
+  so, no bar is sung twice in that leg, or twice within a coda that follows it.
+- A leg leaves out no bar, except those in earlier endings or in other verses' passages. If it
   ends at a `(to coda)` or a `(fine)`, this only covers the bars before the verse's first such mark.
 - A repeat that's to be taken loses no pass: each of its bars outside endings and other verses'
-  passages is sung at least once for each. This only covers a repeat that lies wholly in a stretch
+  passages is sung at least once for each. This only covers a repeat that lies wholly in a leg
   with no exit taken.
 
-These checks share two things with the rules, and wouldn't catch a mistake in either: where a stretch
+These checks share two things with the rules, and wouldn't catch a mistake in either: where a leg
 stops, and whether a passage names a verse, including one that stands in for the last.
 
 **Proved of the output:**

@@ -33,7 +33,7 @@ type Parser {
   segnos: Map<Count, Size> = Map(),  // The position of each sign, by its number.
   jumps: List<Jump> = [],
   passages: List<Passage> = [],
-  unclosed: OpenPassage? = none,
+  unclosed_passage: OpenPassage? = none,
   exits: List<(Exit, Place)> = [],
   coda_at: Size? = none,
   bar_places: Map<Text, Place> = Map(),
@@ -56,14 +56,16 @@ type Parser {
   }
   claim if @coda_at is some(at) { song.has_no_exit_from(@items, at) }
   claim song.has_braces(@items, @passages) and song.are_in_order(@passages)
-  claim opening_braces_match(@items, @passages, @unclosed)
+  claim opening_braces_match(@items, @passages, @unclosed_passage)
   claim song.passages_fit_endings(@items, @passages)
   claim passages_fit_drafts(@repeats, @passages)
-  claim if @unclosed is some(open) {
+  claim if @unclosed_passage is some(open) {
     @coda_at is none and can_close(@items, @repeats, @passages, open.start)
   }
-  claim every _, at in @segnos { stays_outside_passages(@passages, @unclosed, at) }
-  claim every jump in @jumps { stays_outside_passages(@passages, @unclosed, jump.target) }
+  claim every _, at in @segnos { stays_outside_passages(@passages, @unclosed_passage, at) }
+  claim every jump in @jumps {
+    stays_outside_passages(@passages, @unclosed_passage, jump.target)
+  }
   claim if @coda_at is some(at) {
     every passage in @passages { passage.end < at }
   }
@@ -91,6 +93,9 @@ pub fn parse_choice(list: Str, verses: Count) -> VerseSet {
 
 fn Parser.add(edit self, token: Token, previous: Token?) {
   place = token.place
+
+  // A } is a mistake after an ending too, but close_passage refuses it with a better message:
+  // either it closes nothing, or its passage holds only part of the repeat.
   if previous?.symbol is some(:ending_end)
       and token.symbol is not :ending_start(_) | :repeat_end | :passage_end {
     fail mistake(place, "only another ending or :| can come after an ending")
@@ -214,12 +219,12 @@ fn Parser.open_passage(edit self, ranges: [VerseRange], place: Place) {
 
   verses = numbers.to_verse_set(ranges, @verses else 1) catch bad { fail bad.at(place) }
   lists_last = ranges.has(VerseRange { from: :last, to: none })
-  @unclosed = OpenPassage { place, start: @items.size, verses, lists_last }
+  @unclosed_passage = OpenPassage { place, start: @items.size, verses, lists_last }
   @items.push(:passage_start(@passages.size))
 }
 
 fn Parser.close_passage(edit self, place: Place) {
-  open = @unclosed else fail mistake(place, "unexpected character '}'")
+  open = @unclosed_passage else fail mistake(place, "unexpected character '}'")
   if @open_repeats.last() is some(repeat) and @repeats[repeat].start > open.start {
     fail open.splits_a_repeat()
   }
@@ -233,12 +238,12 @@ fn Parser.close_passage(edit self, place: Place) {
   })
 
   @items.push(:passage_end)
-  @unclosed = none
+  @unclosed_passage = none
 }
 
 // A repeat's endings and closing sign can only be in a passage if its opening sign is.
 fn Parser.expect_in_same_passage(self, repeat: Size) {
-  if @unclosed is some(open) and @repeats[repeat].start <= open.start {
+  if @unclosed_passage is some(open) and @repeats[repeat].start <= open.start {
     fail open.splits_a_repeat()
   }
 }
@@ -248,7 +253,7 @@ fn OpenPassage.splits_a_repeat(self) -> Mistake {
 }
 
 fn Parser.expect_no_open_passage(self, found: Str, place: Place) {
-  if @unclosed is some(open) {
+  if @unclosed_passage is some(open) {
     fail mistake(
       place,
       "the passage on line {open.place.line} is still open, and can't hold {found}",
@@ -393,7 +398,7 @@ fn Parser.finish(take self) -> Song {
 
   // These take the whole song to see. All are collected, so that the first written is reported.
   var mistakes = @exit_mistakes() + @words_mistakes() + @repeats.filter_map(repeat_mistake)
-  if @unclosed is some(open) {
+  if @unclosed_passage is some(open) {
     mistakes.push(mistake(open.place, "this passage has no } to close it"))
   }
 

@@ -37,10 +37,11 @@ fn Budget.spend(edit self, steps: Count) {
   @left -= steps
 }
 
-// The positions to sing from and up to. `times` is how many verses sing them as `verse` does.
-type Stretch { verse: Count, from: Size, to: Size, after: Jump?, times: Count }
+// A leg that's still to be worked out, with the positions to sing from and up to. `times` is how
+// many verses sing them as `verse` does.
+type LegPlan { verse: Count, from: Size, to: Size, after: Jump?, times: Count }
 
-spec fn Stretch.gives(self, song: Song, leg: Leg) -> Bool {
+spec fn LegPlan.gives(self, song: Song, leg: Leg) -> Bool {
   leg.after == @after and rules.is_leg(song, @verse, leg, @from, @to)
 }
 
@@ -79,72 +80,63 @@ spec fn Passes.are_right(self, song: Song, steps: [Step], at: Int) -> Bool {
   }
 }
 
-fn sing(song: Song, stretch: Stretch, edit budget: Budget) -> Leg {
-  claim if succeeds {
-    rules.is_leg(song, stretch.verse, result, stretch.from, stretch.to)
-  }
+fn sing(song: Song, plan: LegPlan, edit budget: Budget) -> Leg {
+  claim if succeeds { rules.is_leg(song, plan.verse, result, plan.from, plan.to) }
 
   claim if succeeds {
-    result.after == stretch.after and harms.stays_before(result, stretch.to)
+    result.after == plan.after and harms.stays_before(result, plan.to)
   }
 
   claim if succeeds { harms.obeys_jump(song, result) }
 
   // The rules allow no other leg, and this one is only refused if it's over the budget.
   claim every leg: Leg {
-    if stretch.gives(song, leg) {
-      if succeeds { result == leg } else { leg.steps.size * stretch.times > old budget.left }
+    if plan.gives(song, leg) {
+      if succeeds { result == leg } else { leg.steps.size * plan.times > old budget.left }
     }
   }
 
   claim if succeeds {
-    budget.left == old budget.left - result.steps.size * stretch.times
+    budget.left == old budget.left - result.steps.size * plan.times
   }
 
-  var steps = List<Step>(), passes = Passes { after: stretch.after }, at = stretch.from
-  while at < stretch.to {
+  var steps = List<Step>(), passes = Passes { after: plan.after }, at = plan.from
+  while at < plan.to {
     // Going back is a step, and everything else moves forward.
-    decreases (max(budget.left, 0), stretch.to - at)
-    invariant passes.after == stretch.after and passes.are_right(song, steps, at)
-    invariant rules.next_step(song, stretch.verse, stretch.after, steps, stretch.from, stretch.to)
-      == rules.read_on(song, stretch.verse, stretch.after, steps, at, stretch.to)
+    decreases (max(budget.left, 0), plan.to - at)
+    invariant passes.after == plan.after and passes.are_right(song, steps, at)
+    invariant rules.next_step(song, plan.verse, plan.after, steps, plan.from, plan.to)
+      == rules.read_on(song, plan.verse, plan.after, steps, at, plan.to)
     invariant every done in 0..steps.size {
-      steps[done] == rules.next_step(
-        song,
-        stretch.verse,
-        stretch.after,
-        steps[..done],
-        stretch.from,
-        stretch.to,
-      )
+      steps[done]
+        == rules.next_step(song, plan.verse, plan.after, steps[..done], plan.from, plan.to)
     }
 
-    invariant budget.left == old budget.left - steps.size * stretch.times
+    invariant budget.left == old budget.left - steps.size * plan.times
     invariant every leg: Leg {
-      if stretch.gives(song, leg) { steps.is_prefix_of(leg.steps) }
+      if plan.gives(song, leg) { steps.is_prefix_of(leg.steps) }
     }
 
     // With no repeat to take, singers only move forward. Saying so keeps the proof short.
-    invariant if stretch.after?.with_repeats == false
+    invariant if plan.after?.with_repeats == false
         and every repeat in song.repeats { not repeat.is_always } {
       every taken in steps {
         if taken is :bar(sung) { sung < at }
       }
     }
 
-    step = advance(song, stretch.verse, edit at, edit passes) else continue
+    step = advance(song, plan.verse, edit at, edit passes) else continue
 
     // The step is the one that's due. Saying so here keeps the proof short.
-    prove step
-      == rules.next_step(song, stretch.verse, stretch.after, steps, stretch.from, stretch.to)
-    budget.spend(stretch.times)
+    prove step == rules.next_step(song, plan.verse, plan.after, steps, plan.from, plan.to)
+    budget.spend(plan.times)
     steps.push(step)
     if step is :leave(_) { break }
   }
 
-  // Singers have reached the end of the stretch or have left, so no step is due.
-  prove rules.next_step(song, stretch.verse, stretch.after, steps, stretch.from, stretch.to) is none
-  Leg { after: stretch.after, steps }
+  // Singers have reached the end of the leg or have left, so no step is due.
+  prove rules.next_step(song, plan.verse, plan.after, steps, plan.from, plan.to) is none
+  Leg { after: plan.after, steps }
 }
 
 // Moves on from the item at `at`, and returns the step that singers take there, if any.
@@ -226,7 +218,7 @@ fn sing_verse(song: Song, verse: Count, edit budget: Budget) -> List<Leg> {
   times = if verses_share_legs(song) { song.chosen.count_up_to(song.last_sung) } else { 1 }
   jumps = jumps_in(song, verse)
   budget.spend(times)
-  opening = Stretch { verse, from: 0, to: stop_before(song, jumps, 0), after: none, times }
+  opening = LegPlan { verse, from: 0, to: stop_before(song, jumps, 0), after: none, times }
   var legs: List<Leg> = [sing(song, opening, edit budget)]
 
   for index, jump in jumps {
@@ -240,7 +232,7 @@ fn sing_verse(song: Song, verse: Count, edit budget: Budget) -> List<Leg> {
     proof next_leg_is_affordable(song, verse, legs, old budget.left)
     budget.spend(times)
     to = if jump.until is none { stop_before(song, jumps, index + 1) } else { jump.at }
-    leg = sing(song, Stretch { verse, from: jump.target, to, after: jump, times }, edit budget)
+    leg = sing(song, LegPlan { verse, from: jump.target, to, after: jump, times }, edit budget)
     if jump.until is some(exit) and leg.steps.last() is not some(:leave(_)) {
       fail endless_loop(song, verse, jump, exit)
     }
@@ -255,7 +247,7 @@ fn sing_verse(song: Song, verse: Count, edit budget: Budget) -> List<Leg> {
 fn sing_coda(song: Song, jump: Jump, edit budget: Budget) -> Leg {
   sing(
     song,
-    Stretch {
+    LegPlan {
       verse: song.last_sung,
       from: song.coda_at,
       to: song.items.size,

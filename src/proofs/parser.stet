@@ -76,13 +76,17 @@ spec fn stays_outside_repeats(drafts: [Draft], at: Int) -> Bool {
   every draft in drafts { at <= draft.start or (draft.end is some(end) and end < at) }
 }
 
-spec fn opening_braces_match(items: [Item], passages: [Passage], unclosed: OpenPassage?) -> Bool {
+spec fn opening_braces_match(
+  items: [Item],
+  passages: [Passage],
+  unclosed_passage: OpenPassage?,
+) -> Bool {
   every at, item in items {
     if item is :passage_start(index) {
       if index < passages.size {
         passages[index].start == at
       } else {
-        index == passages.size and unclosed?.start == at
+        index == passages.size and unclosed_passage?.start == at
       }
     }
   }
@@ -114,6 +118,10 @@ spec fn can_close(items: [Item], drafts: [Draft], passages: [Passage], start: Si
     }
 }
 
-spec fn stays_outside_passages(passages: [Passage], unclosed: OpenPassage?, at: Int) -> Bool {
-  song.is_outside_passages(passages, at) and if unclosed is some(open) { at <= open.start }
+spec fn stays_outside_passages(
+  passages: [Passage],
+  unclosed_passage: OpenPassage?,
+  at: Int,
+) -> Bool {
+  song.is_outside_passages(passages, at) and if unclosed_passage is some(open) { at <= open.start }
 }
