@@ -70,6 +70,7 @@ test "notation that only comes close to a slip is sung" with scenarios {
 }
 
 test "a slip that can't be told from what was meant is read as bars" {
+  expect bars("verses 2 D. C.").map(bar => bar.name) == ["verses", "2", "D.", "C."]
   expect bars("|: [1.] [2. 3.C] :|").map(bar => bar.name) == ["3.C"]
   expect bars(`(verses 2) {1.2 A}`).map(bar => bar.name) == ["2", "A"]
   expect bars("A 'Row me over'").map(bar => bar.name) == ["A", "'Row", "me", "over'"]
